@@ -1,0 +1,96 @@
+// Handles one connection: it carries out each line, and sends whatever is in the client's outbox.
+import net
+import shared_state
+import tasks
+import server/listener
+import ./command { Refusal }
+import ./room { ClientId }
+import ./state { Shared }
+
+const max_line_size = 256
+
+const welcome = """
+  Welcome to What the Islanders Know.
+  Type `join NAME` to play, or `help` for the rules.
+  """
+
+const help = """
+  Commands:
+    join NAME [ROOM]  enter a room
+    help              show this
+    quit              leave
+  """
+
+pub const options: listener.Options = listener.Options {
+  idle_timeout: 10m,  // This is only for a client that hasn't joined a room.
+  shutdown_timeout: 4s,
+  files_per_connection: 0,
+  memory_per_connection: 4 * state.max_outbox_size,  // an outbox, its copies and a share of a room
+  limits: tasks.Limits { cpu: :per_slice(10s), memory: 16 << 20 },
+}
+
+// However the connection ends, even in a panic, its Visit is dropped, and that frees its place.
+unique type Visit { client: ClientId } cleanup disconnect(client)
+
+fn disconnect(client: ClientId) {
+  shared_state.change(Shared, (shared, tx) => shared.disconnect(edit tx, client))
+}
+
+pub fn handle_connection(edit connection: listener.Connection) {
+  visit = Visit { client: shared_state.change(Shared, (shared, _) => shared.connect()) }
+  tell(visit.client, welcome)
+  loop {
+    outbox = shared_state.change(Shared, (shared, _) => shared.take_outbox(visit.client))
+    connection.send(outbox.text)
+    if outbox.is_last { return }
+
+    line = next_line(edit connection, visit.client) else continue
+    if line.is_blank() { continue }
+    {
+      match command.parse(line) {
+        :quit => return connection.send("Goodbye.\n")
+        :help => tell(visit.client, help)
+        :join(name, room_name) => {
+          shared_state.change(
+            Shared,
+            (shared, tx) => shared.join(edit tx, visit.client, name, room_name),
+          )
+          connection.idle_timeout = forever  // A player may wait a long time for the others.
+        }
+      }
+    } catch Refusal(refusal) {
+      tell(visit.client, refusal.reason)
+    }
+  }
+}
+
+// Returns none if there's something to send first.
+fn next_line(edit connection: listener.Connection, client: ClientId) -> Text? {
+  connection.mark_idle()
+  line = connection.read_line_or(
+    max_line_size,
+    state.output_signal(client),
+    () => shared_state.read(Shared, shared => shared.has_output(client)),
+  ) catch :too_long {
+    connection.skip_line()
+    tell(client, "That line is too long.")
+    none
+  }
+
+  (try line).utf8_lossy()
+}
+
+// Replies go through the outbox too, so that they keep their place among the room's messages.
+fn tell(client: ClientId, text: Str) {
+  shared_state.change(Shared, (shared, tx) => shared.tell(edit tx, client, text))
+}
+
+// The listener calls this whenever a connection ends, unless handle_connection returned normally.
+pub fn send_goodbye(socket: net.Conn, reason: listener.EndReason) {
+  match reason {
+    :full => _ = Net.write(socket, "The server is full. Try again later.\n")
+    :draining => _ = Net.write(socket, "The server is shutting down. Goodbye.\n")
+    :idle => _ = Net.write(socket, "You've been quiet for too long. Goodbye.\n")
+    :too_long | :stopped(_) | :closed | :aborted => {}
+  }
+}
