@@ -1,0 +1,96 @@
+// The cards. Each has a statement on its front and the opposite on its back, so that exactly one
+// side is true of any arrangement, and holding a card says nothing about the marks.
+import ./marks { Arrangement, Color, PlayerCount, Seat, View }
+
+pub type Card =
+  | at_least(count: Int, color: Color)
+  | exactly(count: Int, color: Color)
+  | outnumbers(more: Color, fewer: Color)
+  | all_worn
+  | either(first: Seat, second: Seat, color: Color)
+  | alike(first: Seat, second: Seat)
+  | shared_by(seat: Seat)
+
+// One side of a card.
+pub data Statement { card: Card, is_front: Bool }
+
+pub fn Card.front_is_true(self, arrangement: Arrangement) -> Bool {
+  match self {
+    :at_least(count, color) => wearers(arrangement, color) >= count
+    :exactly(count, color) => wearers(arrangement, color) == count
+    :outnumbers(more, fewer) => wearers(arrangement, more) > wearers(arrangement, fewer)
+    :all_worn => Color.all.all(color => arrangement.has(color))
+    :either(first, second, color) => arrangement[first] == color or arrangement[second] == color
+    :alike(first, second) => arrangement[first] == arrangement[second]
+    :shared_by(seat) => wearers(arrangement, arrangement[seat]) > 1
+  }
+}
+
+fn wearers(arrangement: Arrangement, color: Color) -> Int {
+  arrangement.count(worn => worn == color)
+}
+
+pub fn Card.true_side(self, arrangement: Arrangement) -> Statement {
+  Statement { card: self, is_front: @front_is_true(arrangement) }
+}
+
+// The sides that could be true, going only by what a player sees.
+pub fn Card.sides_open_to(self, view: View) -> List<Statement> {
+  sides = Color.all.map(color => @true_side(marks.supposing(view, color)))
+  [true, false].map(is_front => Statement { card: self, is_front }).filter(side => sides.has(side))
+}
+
+pub fn deck(players: PlayerCount) -> List<Card> {
+  var cards: List<Card> = [:all_worn]
+  for color in Color.all {
+    // Higher counts are nearly always false, so they'd make dull cards.
+    for count in 1..=players.ceil_div(2) {
+      cards.push(:at_least(count, color))
+      cards.push(:exactly(count, color))
+    }
+
+    for other in Color.all {
+      if other != color { cards.push(:outnumbers(color, other)) }
+    }
+  }
+
+  for second in 0..players {
+    cards.push(:shared_by(second))
+    for first in 0..second {
+      cards.push(:alike(first, second))
+      for color in Color.all { cards.push(:either(first, second, color)) }
+    }
+  }
+
+  cards
+}
+
+// `names` has the name of the player at each seat.
+pub fn Statement.words(self, names: [Text]) -> Text {
+  (front, back) = match @card {
+    :at_least(1, color) => ("At least one of us is {color.name}.", "None of us is {color.name}.")
+    :at_least(count, color) =>
+      ("At least {count} of us are {color.name}.", "Fewer than {count} of us are {color.name}.")
+    :exactly(count, color) => (
+      "The number of {color.name} marks is exactly {count}.",
+      "The number of {color.name} marks is not {count}.",
+    )
+    :outnumbers(more, fewer) => (
+      "There are more {more.name} marks than {fewer.name}.",
+      "There are at least as many {fewer.name} marks as {more.name}.",
+    )
+    :all_worn => ("All three colors are worn.", "At least one color isn't worn.")
+    :either(first, second, color) => (
+      "At least one of {names[first]} and {names[second]} is {color.name}.",
+      "Neither {names[first]} nor {names[second]} is {color.name}.",
+    )
+    :alike(first, second) => (
+      "{names[first]} and {names[second]} wear the same color.",
+      "{names[first]} and {names[second]} wear different colors.",
+    )
+    :shared_by(seat) =>
+      ("Someone else wears {names[seat]}'s color.", "Nobody else wears {names[seat]}'s color.")
+  }
+
+  if @is_front { front } else { back }
+}

@@ -1,0 +1,58 @@
+// The marks that the islanders wear.
+
+pub const min_players = 3
+pub const max_players = 6
+
+pub type PlayerCount = Int where min_players <= it <= max_players
+pub type Seat = Int where 0 <= it < max_players
+
+pub table Color | letter: Str {
+  red           | "R"
+  green         | "G"
+  blue          | "B"
+}
+
+// The color at each seat.
+pub type Arrangement = List<Color>
+
+// What one player sees at each seat, which at their own is nothing.
+pub type View = List<Color?>
+
+pub fn view_from(arrangement: Arrangement, seat: Seat) -> View {
+  claim result.size == arrangement.size
+  claim every at in 0..result.size {
+    result[at] == if at == seat { none } else { arrangement[at] }
+  }
+
+  List.filled_by(arrangement.size, at => if at == seat { none } else { arrangement[at] })
+}
+
+// The arrangement that a player is in, if they have this view and wear this color.
+pub fn supposing(view: View, color: Color) -> Arrangement { view.map(seen => seen else color) }
+
+pub fn all_arrangements(size: Size) -> List<Arrangement> {
+  claim every arrangement: Arrangement { result.has(arrangement) == (arrangement.size == size) }
+
+  if size == 0 { return [[]] }
+  shorter = all_arrangements(size - 1)
+  longer = shorter.flat_map(rest => Color.all.map(color => rest + [color]))
+  prove every arrangement: Arrangement {
+    if arrangement.size == size { longer.has(arrangement) }
+  } by {
+    spec rest = arrangement[..size - 1]
+    prove shorter.has(rest)
+    prove arrangement == rest + [arrangement[size - 1]]
+    prove Color.all.map(color => rest + [color]).has(arrangement)
+  }
+
+  longer
+}
+
+expect view_from([:red, :green, :blue], 1) == [:red, none, :blue]
+expect supposing([:red, none, :blue], :red) == [:red, :red, :blue]
+
+test "each arrangement is listed once" {
+  size = each(min_players..=max_players)
+  expect all_arrangements(size).size == 3.pow(size)
+  expect Set.of(all_arrangements(size)).size == 3.pow(size)
+}
