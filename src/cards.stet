@@ -20,9 +20,9 @@ pub fn Card.front_is_true(self, arrangement: Arrangement) -> Bool {
     :exactly(count, color) => wearers(arrangement, color) == count
     :outnumbers(more, fewer) => wearers(arrangement, more) > wearers(arrangement, fewer)
     :all_worn => Color.all.all(color => arrangement.has(color))
-    :either(first, second, color) => arrangement[first] == color or arrangement[second] == color
-    :alike(first, second) => arrangement[first] == arrangement[second]
-    :shared_by(seat) => wearers(arrangement, arrangement[seat]) > 1
+    :either(first, second, color) => [first, second].any(seat => arrangement.get(seat) == color)
+    :alike(first, second) => arrangement.get(first) == arrangement.get(second)
+    :shared_by(seat) => arrangement.get(seat) is some(color) and wearers(arrangement, color) > 1
   }
 }
 
@@ -32,6 +32,10 @@ fn wearers(arrangement: Arrangement, color: Color) -> Int {
 
 pub fn Card.true_side(self, arrangement: Arrangement) -> Statement {
   Statement { card: self, is_front: @front_is_true(arrangement) }
+}
+
+pub fn Statement.is_true_of(self, arrangement: Arrangement) -> Bool {
+  @card.front_is_true(arrangement) == @is_front
 }
 
 // The sides that could be true, going only by what a player sees.

@@ -1,0 +1,62 @@
+// The true marks, beside what everyone knows of them. Other modules can only learn of the marks
+// through a player's view, or by a call that adds what it returns to the public history.
+import ./cards { Card, Statement }
+import ./knowledge { Knowledge, is_certain }
+import ./marks { Arrangement, Color, Seat, View }
+
+pub type Island { truth: Arrangement, pub readonly knowledge: Knowledge }
+  // The true arrangement is never eliminated.
+  claim @knowledge.possible.has(@truth)
+
+pub fn Island.new(truth: Arrangement) -> Island {
+  require marks.min_players <= truth.size <= marks.max_players
+
+  Island { truth, knowledge: Knowledge(truth.size) }
+}
+
+pub fn Island.view_from(self, seat: Seat) -> View { marks.view_from(@truth, seat) }
+
+// Reads out the true side of a card.
+pub fn Island.read_out(edit self, speaker: Seat, card: Card) -> Statement {
+  claim result.card == card and result.is_true_of(@truth)
+  claim @knowledge.history == (old self).knowledge.history + [:said(speaker, result)]
+  claim @truth == old @truth
+
+  statement = card.true_side(@truth)
+  @knowledge.learn(:said(speaker, statement))
+  statement
+}
+
+// Announces who is certain, and returns that for each seat.
+pub fn Island.announce(edit self) -> List<Bool> {
+  // Everyone is judged by the history as it was before the announcement.
+  claim result.size == @knowledge.players
+  claim every seat in 0..result.size {
+    result[seat] == is_certain(@knowledge.players, (old self).knowledge.history, @truth, seat)
+  }
+
+  claim @knowledge.history == (old self).knowledge.history + [:announced(result)]
+  claim @truth == old @truth
+
+  certain = @knowledge.who_is_certain(@truth)
+  @knowledge.learn(:announced(certain))
+  certain
+}
+
+// Makes a player's mark public.
+pub fn Island.show(edit self, seat: Seat) -> Color {
+  claim result == @truth[seat]
+  claim @knowledge.history == (old self).knowledge.history + [:shown(seat, result)]
+  claim @truth == old @truth
+
+  color = @truth[seat]
+  @knowledge.learn(:shown(seat, color))
+  color
+}
+
+// Sound reasoning never leads a player away from their true color.
+pub proof fn nobody_is_misled(island: Island, seat: Seat) {
+  require seat < island.knowledge.players
+
+  claim island.knowledge.colors_open_to(island.truth, seat).has(island.truth[seat])
+}
