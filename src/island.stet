@@ -14,6 +14,8 @@ pub fn Island.new(truth: Arrangement) -> Island {
   Island { truth, knowledge: Knowledge(truth.size) }
 }
 
+pub spec fn Island.true_marks(self) -> Arrangement { @truth }
+
 pub fn Island.view_from(self, seat: Seat) -> View { marks.view_from(@truth, seat) }
 
 // Reads out the true side of a card.

@@ -1,5 +1,5 @@
 // What follows from the public history. Nothing here knows which arrangement is the true one.
-import ./cards { Statement }
+import ./cards { Card, Statement }
 import ./marks { Arrangement, Color, PlayerCount, Seat }
 
 // Something that everyone heard. An announcement says, for each seat, whether its player is
@@ -60,6 +60,12 @@ pub fn Knowledge.new(players: PlayerCount) -> Knowledge {
   claim result.players == players and result.history.is_empty()
 
   Knowledge { players, history: [], possible: Set.of(marks.all_arrangements(players)) }
+}
+
+// Would this card rule something out, whichever side is true?
+pub fn Knowledge.is_open(self, card: Card) -> Bool {
+  @possible.any(arrangement => card.front_is_true(arrangement))
+    and not @possible.all(arrangement => card.front_is_true(arrangement))
 }
 
 // The colors that a player in this arrangement can't rule out for themselves.
