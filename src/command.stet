@@ -1,4 +1,5 @@
 // The lines that a player may type.
+import ./marks { Color }
 
 const max_name_size = 16
 const default_room = "lagoon"
@@ -10,7 +11,8 @@ fn is_name(text: Str) -> Bool {
   1 <= text.size <= max_name_size and text.bytes.all(byte => byte.is_letter() or byte.is_digit())
 }
 
-pub type Command = join(name: Name, room: Name) | help | quit
+pub type Command = join(name: Name, room: Name) | in_room(Action) | help | quit
+pub type Action = start | play(number: Int) | name(Color) | look
 
 // Why a command wasn't carried out, in words for the player who typed it.
 pub data Refusal { reason: Text }
@@ -20,6 +22,10 @@ pub fn parse(line: Str) -> Command fails Refusal {
   match lowered.words().list() {
     ["join", name] => :join(parse_name(capitalized(name)), parse_name(default_room))
     ["join", name, room] => :join(parse_name(capitalized(name)), parse_name(room))
+    ["start"] => :in_room(:start)
+    ["play", number] => :in_room(:play(parse_number(number)))
+    ["name", color] => :in_room(:name(parse_color(color)))
+    ["look"] => :in_room(:look)
     ["help"] => :help
     ["quit"] => :quit
     else => fail Refusal { reason: "I don't understand that. Type `help` for the commands." }
@@ -30,6 +36,14 @@ fn parse_name(word: Str) -> Name {
   Name.of(word) else fail Refusal { reason: "A name is 1 to {max_name_size} letters or digits." }
 }
 
+fn parse_number(word: Str) -> Int {
+  word.to_int() else fail Refusal { reason: "That needs a number." }
+}
+
+fn parse_color(word: Str) -> Color {
+  Color.from_name(word) else fail Refusal { reason: "The colors are red, green and blue." }
+}
+
 fn capitalized(word: Str) -> Text {
   initial = word.first_bytes(1)
   initial.upper_ascii() + word[initial.size..]
@@ -38,8 +52,13 @@ fn capitalized(word: Str) -> Text {
 test parse {
   "join ann"         => :join("Ann", "lagoon")
   " JOIN  aNN Reef " => :join("Ann", "reef")
+  "play 2"           => :in_room(:play(2))
+  "Name RED"         => :in_room(:name(:red))
   "quit"             => :quit
 }
+
+expect parse("name mauve") fails Refusal { .. }
+expect parse("play 99999999999999999999") fails Refusal { .. }
 
 test "a name is short and plain" {
   name = each("a:b", "émile", "a\u{1b}[2J", "abcdefghijklmnopq")

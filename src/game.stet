@@ -16,7 +16,7 @@ pub type Phase = speaking(Seat) | naming | over
 // What happened in public. `guess` is none if the player left or ran out of time.
 pub type Event =
   | said(round: Int, speaker: Seat, statement: Statement)
-  | announced(newly_certain: List<Seat>)
+  | announced(newly_certain: List<Int>, uncertain: List<Int>)
   | named(seat: Seat, guess: Color?, color: Color, points: Int)
 
 // The lists of standings, hands and absences have an item for each seat.
@@ -90,20 +90,14 @@ fn Game.call_the_certain(edit self) {
   }
 
   certain = @island.announce()
-  is_new = List.filled_by(@standings.size, seat => certain[seat] and @standings[seat] is :wondering)
-  stake = 1 + certain.count(is_sure => not is_sure)
-  @standings = List.filled_by(@standings.size, seat => if is_new[seat] {
-    :called(stake)
-  } else {
-    @standings[seat]
-  })
-
-  var newly_certain = List<Seat>()
-  for seat, is_called in is_new {
-    if is_called { newly_certain.push(seat) }
+  seats = List.filled_by(@standings.size, seat => seat)
+  uncertain = seats.filter(seat => not certain[seat])
+  @events.push(
+    :announced(seats.filter(seat => certain[seat] and @standings[seat] is :wondering), uncertain)
+  )
+  for seat, edit standing in @standings {
+    if certain[seat] and standing is :wondering { standing = :called(1 + uncertain.size) }
   }
-
-  @events.push(:announced(newly_certain))
 }
 
 spec fn Game.is_certain_at(self, seat: Int) -> Bool {

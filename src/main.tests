@@ -96,3 +96,100 @@ test "a shutdown says goodbye, and doesn't wait for idle players" with scenarios
     expect receive("Ann") == "The server is shutting down. Goodbye.\n"
   })
 }
+
+const trio: List<Text> = ["Ann", "Bo", "Cy"]
+
+// Starts a game, and returns each player's color, as the next player sees it.
+fn start_game(players: [Text]) -> List<Text> {
+  opening =
+    List.filled_by(players.size, at => send(players[at], if at == 0 { "start" } else { "" }))
+  List.filled_by(players.size, at => {
+    expect not opening[at].contains("{players[at]} is ")
+    seen = opening[(at + 1) % players.size]
+    color = ["red", "green", "blue"].first_where(color => seen.contains("{players[at]} is {color}"))
+    color else panic("no color in {seen}")
+  })
+}
+
+// Has everyone play their first card and name their true color. Returns what the first player read.
+fn finish_game(players: [Text], colors: [Text]) -> Text {
+  var transcript = ""
+  while not transcript.contains("Game over.") {
+    for at, player in players {
+      reply = send(player, "play 1\nname {colors[at]}")
+      if at == 0 { transcript.add(reply) }
+    }
+  }
+
+  for player in players { _ = receive(player) }
+  transcript
+}
+
+test "a game is played to its end, and the next player opens the next one" with scenarios {
+  with_server(() => {
+    join(trio)
+    transcript = finish_game(trio, start_game(trio))
+    expect transcript.contains("Round 1. Ann says:")
+    expect transcript.count("The bell rings.") == transcript.count(" says: ")
+    expect transcript.count(", and scores ") == 3
+    for player in trio {
+      points =
+        transcript.cut_text("{player} names ").1?.cut_text("scores ").1?.first_bytes(1) else ""
+      expect transcript.cut_text("Running totals:").1?.contains("{player} {points}") == true
+    }
+
+    expect send("Bo", "play 1").starts_with("No game is under way.")
+    expect send("Bo", "start").contains("Your turn.")
+  })
+}
+
+test "a game needs a room and three players, and a latecomer sees no marks" with scenarios {
+  with_server(() => {
+    expect send("Ann", "start").ends_with("First type `join NAME`.\n")
+    join(["Ann", "Bo"])
+    expect send("Ann", "start") == "A game needs at least 3 players.\n"
+    join(["Cy"])
+    _ = start_game(trio)
+
+    close("Ann")
+    expect receive("Bo").starts_with("Ann leaves.\nYour turn.")
+    expect send("again", "join ann").ends_with("You'll be dealt into the next one.\n")
+    expect send("again", "look") == "In room lagoon: Bo, Cy, Ann.\nWaiting for Bo to play a card.\n"
+    expect send("again", "play 1") == "You'll be dealt into the next game.\n"
+    expect send("again", "start") == "A game is already under way.\n"
+
+    close("Bo")
+    close("Cy")
+    expect receive("again").contains("Game over. Nobody scored.")
+  })
+}
+
+test "when everyone starts at once, one game begins" with scenarios {
+  with_server(() => {
+    join(trio)
+    replies = simulate(only: [], () => tasks.map(trio, player => send(player, "start")))
+    expect replies.all(reply => reply.count("=== Game") == 1)
+    expect replies.count(reply => reply.contains("already under way")) == 2
+  })
+}
+
+test "when everyone plays at once, they all hear the same history" with scenarios {
+  with_server(() => {
+    join(trio)
+    colors = start_game(trio)
+    replies = simulate(only: [], () => tasks.map_index(3, at => {
+      send(trio[at], "play 1\nname {colors[at]}\n".repeat(3))
+    }))
+
+    histories = List.filled_by(3, at => {
+      heard = replies[at] + receive(trio[at])
+      expect heard.count("{trio[at]} names ") <= 1
+      heard.lines()
+        .filter(line => ["Round ", "The bell"].any(start => line.starts_with(start)))
+        .join("\n")
+    })
+
+    expect histories[0].starts_with("Round 1. Ann says:")
+    expect histories.all(history => history == histories[0])
+  })
+}

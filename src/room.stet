@@ -1,14 +1,30 @@
-// A room: the people in it, and what each of them is told.
-import ./command { Name, Refusal }
-
-const max_members = 6
+// A room: the people in it, the games that they play, and what each of them is told.
+import ./command { Action, Name, Refusal }
+import ./game { Game, Phase }
+import ./marks { Color, Seat, max_players, min_players }
+import ./narration
 
 pub type ClientId = distinct Int
 pub data Message { to: ClientId, text: Text }
 
-data Member { client: ClientId, name: Name }
+// Someone who joined after the latest game began has no seat, and hears only what's public.
+data Member { client: ClientId, name: Name, seat: Seat? = none, total: Int = 0 }
 
-pub type Room { name: Name, members: List<Member> = [], unsent: List<Message> = [] }
+// A game, and how far the room has been told about it.
+data Sitting {
+  game: Game,
+  names: List<Text>,  // by seat
+  events_told: Size = 0,
+  prompted_for: (Int, Phase)? = none,  // a round, and a phase in it
+}
+
+pub type Room {
+  name: Name,
+  members: List<Member> = [],
+  latest: Sitting? = none,
+  games_begun: Int = 0,
+  unsent: List<Message> = [],
+}
 
 pub fn Room.new(name: Name) -> Room { Room { name } }
 
@@ -18,7 +34,7 @@ pub fn Room.is_empty(self) -> Bool { @members.is_empty() }
 pub fn Room.take_messages(edit self) -> List<Message> { replace(edit @unsent, []) }
 
 pub fn Room.join(edit self, client: ClientId, name: Name) fails Refusal {
-  if @members.size >= max_members {
+  if @members.size >= max_players {
     fail Refusal { reason: "That room is full. Type `join NAME ROOM` to use another." }
   }
 
@@ -28,11 +44,121 @@ pub fn Room.join(edit self, client: ClientId, name: Name) fails Refusal {
 
   @members.push(Member { client, name })
   @tell_everyone("{name} joins. {@roll_call()}")
+  if @is_playing() {
+    @tell(client, "A game is under way. You'll be dealt into the next one.")
+  } else if @members.size >= min_players {
+    @tell_everyone("Once you're all here, anyone may type `start`.")
+  }
 }
 
 pub fn Room.leave(edit self, client: ClientId) {
   member = @members.remove(@position_of(client))
   @tell_everyone("{member.name} leaves.")
+  if member.seat is some(seat) and edit @latest is some(sitting) {
+    sitting.game.leave(seat)
+    @report()
+  }
+}
+
+pub fn Room.act(edit self, client: ClientId, action: Action) fails Refusal {
+  match action {
+    :start => @start()
+    :play(number) => {
+      seat = @seat_of(client)
+      @sitting().game.play(seat, number)
+    }
+    :name(color) => {
+      seat = @seat_of(client)
+      @sitting().game.name(seat, color)
+    }
+    :look => return @tell(client, @look(client))
+  }
+
+  @report()
+}
+
+fn Room.start(edit self) fails Refusal {
+  players = @members.size
+  if @is_playing() { fail Refusal { reason: "A game is already under way." } }
+  if players < min_players {
+    fail Refusal { reason: "A game needs at least {min_players} players." }
+  }
+
+  truth = List.filled_by(players, _ => Color.all[Random.below(Color.all.size)])
+  opener = @games_begun % players  // Speaking first is an advantage, so it goes around.
+  @games_begun += 1
+  @latest = Sitting {
+    game: Game(truth, opener, Random.bytes(8).load_le64(0)),
+    names: @members.map(member => member.name),
+  }
+
+  for seat, edit member in @members { member.seat = seat }
+  @tell_everyone("\n=== Game {@games_begun} ===\nEach of you now wears a red, green or blue mark.")
+  for seat in 0..players {
+    @tell(@members[seat].client, narration.view(@sitting().game, seat, @sitting().names))
+  }
+}
+
+// Tells the room what has happened since the last report, and whom the game is now waiting for.
+fn Room.report(edit self) {
+  edit sitting = @sitting()
+  news = copy sitting.game.events[replace(edit sitting.events_told, sitting.game.events.size)..]
+  stage = (sitting.game.rounds, sitting.game.phase())
+  is_new_stage = replace(edit sitting.prompted_for, stage) != stage
+
+  for event in news {
+    @tell_everyone(narration.event(event, @sitting().names))
+    if event is :named(seat, _, _, points) {
+      for edit member in @members {
+        if member.seat == seat { member.total += points }
+      }
+    }
+  }
+
+  if not is_new_stage { return }
+  if stage.1 is :over { return @tell_everyone(@closing_words()) }
+  for member in copy @members {
+    @tell(member.client, narration.prompt(@sitting().game, member.seat, @sitting().names))
+  }
+}
+
+fn Room.closing_words(self) -> Text {
+  "\n{narration.result(@sitting().game, @sitting().names)}\n{@totals()}\nType `start` to play again."
+}
+
+fn Room.totals(self) -> Text {
+  ranked = @members.sorted_by(member => -member.total)
+  "Running totals: {ranked.map(member => "{member.name} {member.total}").join(", ")}."
+}
+
+fn Room.look(self, client: ClientId) -> Text {
+  sitting = @latest else return @roll_call()
+  seat = @members[@position_of(client)].seat
+  var lines: List<Text> = [@roll_call()]
+  for event in sitting.game.events { lines.push(narration.event(event, sitting.names)) }
+  lines.push(
+    if @is_playing() {
+      narration.situation(sitting.game, seat, sitting.names)
+    } else {
+      @closing_words()
+    }
+  )
+  lines.join("\n")
+}
+
+fn Room.is_playing(self) -> Bool {
+  @latest is some(sitting) and sitting.game.phase() is not :over
+}
+
+fn Room.sitting(self) -> edit Sitting { @latest else panic("no game has begun") }
+
+fn Room.seat_of(self, client: ClientId) -> Seat fails Refusal {
+  if not @is_playing() {
+    fail Refusal { reason: "No game is under way. Type `start` to begin one." }
+  }
+
+  @members[@position_of(client)].seat
+    else fail Refusal { reason: "You'll be dealt into the next game." }
 }
 
 fn Room.position_of(self, client: ClientId) -> Int {
@@ -42,6 +168,8 @@ fn Room.position_of(self, client: ClientId) -> Int {
 fn Room.roll_call(self) -> Text {
   "In room {@name}: {@members.map(member => member.name).join(", ")}."
 }
+
+fn Room.tell(edit self, client: ClientId, text: Str) { @unsent.push(Message { to: client, text }) }
 
 fn Room.tell_everyone(edit self, text: Str) {
   for member in @members { @unsent.push(Message { to: member.client, text }) }

@@ -2,7 +2,7 @@
 // change runs on a draft, so a command that's refused or panics leaves everything as it was.
 import shared_state { SharedState, Table, Tx, Visitor }
 import tasks
-import ./command { Name, Refusal }
+import ./command { Action, Name, Refusal }
 import ./room { ClientId, Room }
 
 pub const max_outbox_size = 64 << 10  // A client that falls further behind is disconnected.
@@ -58,6 +58,12 @@ pub fn State.join(edit self, edit tx: Tx, client: ClientId, name: Name, room_nam
 
   @rooms.get_or_insert(room_name, Room(room_name)).join(client, name)
   @clients.at_to_edit(client).room = room_name
+  @deliver(edit tx, room_name)
+}
+
+pub fn State.act(edit self, edit tx: Tx, client: ClientId, action: Action) {
+  room_name = copy @clients.at(client).room else fail Refusal { reason: "First type `join NAME`." }
+  @rooms.at_to_edit(room_name).act(client, action)
   @deliver(edit tx, room_name)
 }
 

@@ -15,8 +15,23 @@ const welcome = """
   """
 
 const help = """
+  Three to six players each wear a red, green or blue mark, chosen at random.
+  You see every mark but your own.
+
+  On your turn you play a card. It has a statement on one side and the opposite
+  on the other, and the side that's true is read out to everyone. Then the bell
+  rings, and you all hear who could now be certain of their color. That is
+  evidence too, and so is a silence.
+
+  If you're called, you have one try at naming your color. It's worth 1 point,
+  and 1 more for each rival who is still in the dark. The rest play on.
+
   Commands:
     join NAME [ROOM]  enter a room
+    start             begin a game with everyone in the room
+    play NUMBER       play a card from your hand
+    name COLOR        name your color, once you've been called
+    look              show what you see, what's been said and your hand
     help              show this
     quit              leave
   """
@@ -50,6 +65,8 @@ pub fn handle_connection(edit connection: listener.Connection) {
       match command.parse(line) {
         :quit => return connection.send("Goodbye.\n")
         :help => tell(visit.client, help)
+        :in_room(action) =>
+          shared_state.change(Shared, (shared, tx) => shared.act(edit tx, visit.client, action))
         :join(name, room_name) => {
           shared_state.change(
             Shared,

@@ -1,0 +1,99 @@
+// The words for a game in progress. `names` has the name of the player at each seat, and a `reader`
+// is the seat of the one who'll be sent the words, if they have one.
+import ./game { Event, Game }
+import ./marks { Seat }
+
+pub fn event(event: Event, names: [Text]) -> Text {
+  match event {
+    :said(round, speaker, statement) =>
+      "\nRound {round}. {names[speaker]} says: \"{statement.words(names)}\""
+    :announced(newly_certain, uncertain) => {
+      called = if newly_certain.is_empty() {
+        "Silence."
+      } else {
+        "{who(newly_certain, names)} could now be certain."
+      }
+
+      rest = if uncertain.is_empty() { "" } else { " Still in the dark: {who(uncertain, names)}." }
+      "The bell rings. {called}{rest}"
+    }
+    :named(seat, guess, color, points) => {
+      named = guess else return "{names[seat]} names no color, and is {color.name}. No points."
+      if named != color {
+        return "{names[seat]} names {named.name}, but is {color.name}. No points."
+      }
+
+      "{names[seat]} names {named.name}, and scores {points.with_noun("point", "points")}!"
+    }
+  }
+}
+
+pub fn view(game: Game, reader: Seat, names: [Text]) -> Text {
+  var seen = List<Text>()
+  for seat, mark in game.island.view_from(reader) {
+    if mark is some(color) { seen.push("{names[seat]} is {color.name}") }
+  }
+
+  "You see: {seen.join(", ")}."
+}
+
+// Tells the reader what to do, or else whom the game is waiting for.
+pub fn prompt(game: Game, reader: Seat?, names: [Text]) -> Text {
+  if reader is some(seat) {
+    if game.phase() == :speaking(seat) {
+      return "Your turn. {view(game, seat, names)}\n{hand(game, seat, names)}\nType `play NUMBER`."
+    }
+
+    if game.standings[seat] is :called(stake) {
+      return "You're called! {view(game, seat, names)}\nType `name COLOR` for {stake.with_noun("point", "points")}."
+    }
+  }
+
+  if game.phase() is :speaking(speaker) { return "Waiting for {names[speaker]} to play a card." }
+  called =
+    List.filled_by(names.size, seat => seat).filter(seat => game.standings[seat] is :called(_))
+  "Waiting for {who(called, names)} to name a color."
+}
+
+// The prompt, after whatever it leaves out of the reader's view and hand.
+pub fn situation(game: Game, reader: Seat?, names: [Text]) -> Text {
+  waiting = prompt(game, reader, names)
+  seat = reader else return waiting
+  match game.standings[seat] {
+    :wondering if game.phase() != :speaking(seat) =>
+      "{view(game, seat, names)}\n{hand(game, seat, names)}\n{waiting}"
+    :finished(_) => "{view(game, seat, names)}\n{waiting}"
+    :wondering | :called(_) => waiting
+  }
+}
+
+fn hand(game: Game, reader: Seat, names: [Text]) -> Text {
+  seen = game.island.view_from(reader)
+  var text = "Your cards (where there are two sides, your own mark decides which is read out):"
+  for index, card in game.hands[reader] {
+    sides = card.sides_open_to(seen).map(side => side.words(names))
+    text.add("\n  {index + 1}. {sides.join("\n     or: ")}")
+  }
+
+  text
+}
+
+pub fn result(game: Game, names: [Text]) -> Text {
+  points = game.standings.map(standing => if standing is :finished(won) { won } else { 0 })
+  seats = List.filled_by(names.size, seat => seat)
+  winners = seats.filter(seat => points[seat] > 0 and points[seat] == points.max())
+  verdict = match winners {
+    [] => "Nobody scored."
+    [winner] => "{names[winner]} wins."
+    else => "{who(winners, names)} share the win."
+  }
+
+  "Game over. {verdict}\nPoints: {seats.map(seat => "{names[seat]} {points[seat]}").join(", ")}."
+}
+
+// As in "Ann, Bo and Cy".
+pub fn who(seats: [Int], names: [Text]) -> Text {
+  var listed = seats.map(seat => names[seat])
+  last = listed.pop() else return "nobody"
+  if listed.is_empty() { last } else { "{listed.join(", ")} and {last}" }
+}
