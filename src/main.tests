@@ -2,8 +2,10 @@
 import tasks
 import server/scenarios { checkpoint, close, send_sigterm, wait, write_bytes }
 
-fn with_server(scenario: fn()) {
-  scenarios.run(main, settings: ["--listen", "127.0.0.1:8090"], scenario)
+fn with_server(scenario: fn()) { with_settings([], scenario) }
+
+fn with_settings(settings: List<Str>, scenario: fn()) {
+  scenarios.run(main, settings: ["--listen", "127.0.0.1:8090"] + settings, scenario)
 }
 
 // Sends a line on the named connection, which stays open, and returns what has arrived on it.
@@ -191,5 +193,45 @@ test "when everyone plays at once, they all hear the same history" with scenario
 
     expect histories[0].starts_with("Round 1. Ann says:")
     expect histories.all(history => history == histories[0])
+  })
+}
+
+test "each move has five minutes, which other commands don't extend" with scenarios {
+  with_server(() => {
+    join(trio)
+    _ = start_game(trio)
+    wait(4m)
+    expect not send("Ann", "look\nplay 9").contains("Round 1.")
+    join(["Di"])
+    wait(1m)
+    expect receive("Di")
+      .starts_with("Time's up, so the first card is played.\n\nRound 1. Ann says:")
+
+    wait(4m)
+    expect receive("Di") == ""
+    wait(1m)
+    expect receive("Di").starts_with("Time's up")
+  })
+}
+
+test "a game that nobody plays comes to an end" with scenarios {
+  with_settings(["--move-time", "1s"], () => {
+    join(trio)
+    _ = send("Ann", "start")
+    wait(2m)
+    transcript = receive("Bo")
+    expect transcript.count("names no color") == 3
+    expect transcript.count("Game over. Nobody scored.") == 1
+  })
+}
+
+test "a client that stops reading is dropped, and holds nobody up" with scenarios {
+  with_server(() => {
+    join(trio)
+    _ = write_bytes("Cy", "help\n".repeat(1000), 0s)
+    expect send("Ann", "start").contains("Your turn.")
+    expect send("Ann", "play 1").contains("The bell rings.")
+    wait(4m)
+    expect receive("Ann").contains("Cy leaves.")
   })
 }

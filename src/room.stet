@@ -16,17 +16,19 @@ data Sitting {
   names: List<Text>,  // by seat
   events_told: Size = 0,
   prompted_for: (Int, Phase)? = none,  // a round, and a phase in it
+  prompted_at: MonotonicTime,
 }
 
 pub type Room {
   name: Name,
+  move_time: Duration,
   members: List<Member> = [],
   latest: Sitting? = none,
   games_begun: Int = 0,
   unsent: List<Message> = [],
 }
 
-pub fn Room.new(name: Name) -> Room { Room { name } }
+pub fn Room.new(name: Name, move_time: Duration) -> Room { Room { name, move_time } }
 
 pub fn Room.is_empty(self) -> Bool { @members.is_empty() }
 
@@ -77,6 +79,18 @@ pub fn Room.act(edit self, client: ClientId, action: Action) fails Refusal {
   @report()
 }
 
+pub fn Room.is_overdue(self, now: MonotonicTime) -> Bool {
+  @is_playing() and now - @sitting().prompted_at >= @move_time
+}
+
+pub fn Room.time_out_if_overdue(edit self, now: MonotonicTime) {
+  if not @is_overdue(now) { return }
+  is_naming = @sitting().game.phase() is :naming
+  @tell_everyone(if is_naming { "Time's up." } else { "Time's up, so the first card is played." })
+  @sitting().game.time_out()
+  @report()
+}
+
 fn Room.start(edit self) fails Refusal {
   players = @members.size
   if @is_playing() { fail Refusal { reason: "A game is already under way." } }
@@ -90,10 +104,14 @@ fn Room.start(edit self) fails Refusal {
   @latest = Sitting {
     game: Game(truth, opener, Random.bytes(8).load_le64(0)),
     names: @members.map(member => member.name),
+    prompted_at: Clock.monotonic(),
   }
 
   for seat, edit member in @members { member.seat = seat }
-  @tell_everyone("\n=== Game {@games_begun} ===\nEach of you now wears a red, green or blue mark.")
+  @tell_everyone("\n=== Game {@games_begun} ===")
+  @tell_everyone(
+    "Each of you now wears a red, green or blue mark. You have {@move_time} for each move."
+  )
   for seat in 0..players {
     @tell(@members[seat].client, narration.view(@sitting().game, seat, @sitting().names))
   }
@@ -105,6 +123,7 @@ fn Room.report(edit self) {
   news = copy sitting.game.events[replace(edit sitting.events_told, sitting.game.events.size)..]
   stage = (sitting.game.rounds, sitting.game.phase())
   is_new_stage = replace(edit sitting.prompted_for, stage) != stage
+  if is_new_stage { sitting.prompted_at = Clock.monotonic() }
 
   for event in news {
     @tell_everyone(narration.event(event, @sitting().names))

@@ -21,6 +21,7 @@ pub type State {
   clients: Table<ClientId, Client> = Table(),
   rooms: Table<Name, Room> = Table(),
   connections_so_far: Int = 0,
+  move_time: Duration,
 }
 
 fn State.visit_tables(edit self, edit visitor: Visitor) {
@@ -28,7 +29,9 @@ fn State.visit_tables(edit self, edit visitor: Visitor) {
   @rooms.visit(edit visitor)
 }
 
-pub fn new() -> SharedState<State> { shared_state.new(State {}, State.visit_tables) }
+pub fn new(move_time: Duration) -> SharedState<State> {
+  shared_state.new(State { move_time }, State.visit_tables)
+}
 
 // Is woken whenever the client's outbox grows.
 pub fn output_signal(client: ClientId) -> tasks.Notify { output_added.derive(Int(client)) }
@@ -56,7 +59,7 @@ pub fn State.join(edit self, edit tx: Tx, client: ClientId, name: Name, room_nam
     fail Refusal { reason: "You're already in room {current}." }
   }
 
-  @rooms.get_or_insert(room_name, Room(room_name)).join(client, name)
+  @rooms.get_or_insert(room_name, Room(room_name, @move_time)).join(client, name)
   @clients.at_to_edit(client).room = room_name
   @deliver(edit tx, room_name)
 }
@@ -64,6 +67,29 @@ pub fn State.join(edit self, edit tx: Tx, client: ClientId, name: Name, room_nam
 pub fn State.act(edit self, edit tx: Tx, client: ClientId, action: Action) {
   room_name = copy @clients.at(client).room else fail Refusal { reason: "First type `join NAME`." }
   @rooms.at_to_edit(room_name).act(client, action)
+  @deliver(edit tx, room_name)
+}
+
+// Runs until the server shuts down.
+pub fn enforce_deadlines() {
+  while tasks.sleep(1s) is :woke {
+    now = Clock.monotonic()
+    overdue =
+      shared_state.read(Shared, state => state.rooms.keys_where((_, room) => room.is_overdue(now)))
+    for name in overdue {
+      tasks.isolated(
+        () => shared_state.change(Shared, (state, tx) => state.time_out(edit tx, name, now))
+      ) catch why {
+        Log.line("couldn't move on the game in room {name}: {why}")
+      }
+    }
+  }
+}
+
+// The players may have moved or left since the room was found to be overdue.
+fn State.time_out(edit self, edit tx: Tx, room_name: Name, now: MonotonicTime) {
+  edit room = @rooms.get_to_edit(room_name) else return
+  room.time_out_if_overdue(now)
   @deliver(edit tx, room_name)
 }
 
