@@ -12,7 +12,7 @@ fn is_name(text: Str) -> Bool {
 }
 
 pub type Command = join(name: Name, room: Name) | in_room(Action) | help | quit
-pub type Action = start | play(number: Int) | name(Color) | look
+pub type Action = start | play(number: Int) | name(Color) | look | walkthrough(step: Int?)
 
 // Why a command wasn't carried out, in words for the player who typed it.
 pub data Refusal { reason: Text }
@@ -26,6 +26,8 @@ pub fn parse(line: Str) -> Command fails Refusal {
     ["play", number] => :in_room(:play(parse_number(number)))
     ["name", color] => :in_room(:name(parse_color(color)))
     ["look"] => :in_room(:look)
+    ["walkthrough"] => :in_room(:walkthrough(none))
+    ["walkthrough", number] => :in_room(:walkthrough(parse_number(number)))
     ["help"] => :help
     ["quit"] => :quit
     else => fail Refusal { reason: "I don't understand that. Type `help` for the commands." }

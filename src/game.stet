@@ -56,6 +56,12 @@ pub fn Game.phase(self) -> Phase {
   :over
 }
 
+pub fn Game.reveal(self) -> Arrangement {
+  require @phase() is :over
+
+  @island.true_marks()
+}
+
 // Plays the card with this number, counting from 1, and announces who is then certain.
 pub fn Game.play(edit self, seat: Seat, number: Int) fails Refusal {
   if @phase() != :speaking(seat) {

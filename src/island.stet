@@ -1,5 +1,5 @@
-// The true marks, beside what everyone knows of them. Other modules can only learn of the marks
-// through a player's view, or by a call that adds what it returns to the public history.
+// The true marks, beside what everyone knows of them. Whatever is made public about the marks goes
+// through a call here, which adds it to the history.
 import ./cards { Card, Statement }
 import ./knowledge { Knowledge, is_certain }
 import ./marks { Arrangement, Color, Seat, View }
@@ -14,7 +14,8 @@ pub fn Island.new(truth: Arrangement) -> Island {
   Island { truth, knowledge: Knowledge(truth.size) }
 }
 
-pub spec fn Island.true_marks(self) -> Arrangement { @truth }
+// This is only for claims, and for when the game is over.
+pub fn Island.true_marks(self) -> Arrangement { @truth }
 
 pub fn Island.view_from(self, seat: Seat) -> View { marks.view_from(@truth, seat) }
 

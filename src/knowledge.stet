@@ -1,6 +1,6 @@
 // What follows from the public history. Nothing here knows which arrangement is the true one.
 import ./cards { Card, Statement }
-import ./marks { Arrangement, Color, PlayerCount, Seat }
+import ./marks { Arrangement, Color, PlayerCount, Seat, recolored }
 
 // Something that everyone heard. An announcement says, for each seat, whether its player is
 // certain.
@@ -73,12 +73,6 @@ pub fn Knowledge.colors_open_to(self, arrangement: Arrangement, seat: Int) -> Li
   require 0 <= seat < arrangement.size
 
   Color.all.filter(color => @possible.has(recolored(arrangement, seat, color)))
-}
-
-fn recolored(arrangement: Arrangement, seat: Int, color: Color) -> Arrangement {
-  var changed = copy arrangement
-  changed[seat] = color
-  changed
 }
 
 fn Knowledge.judge(self, arrangement: Arrangement, seat: Int) -> Bool {

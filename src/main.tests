@@ -235,3 +235,25 @@ test "a client that stops reading is dropped, and holds nobody up" with scenario
     expect receive("Ann").contains("Cy leaves.")
   })
 }
+
+test "the walkthrough closes a game, and can't be had before" with scenarios {
+  with_server(() => {
+    too_soon = "The walkthrough comes when a game is over.\n"
+    join(trio)
+    expect send("Ann", "walkthrough") == too_soon
+    colors = start_game(trio)
+    expect send("Ann", "walkthrough") == too_soon
+    expect send("Ann", "walkthrough 1") == too_soon
+
+    transcript = finish_game(trio, colors)
+    again = send("Bo", "walkthrough")
+    expect again.contains("The marks were: Ann {colors[0]}, Bo {colors[1]}, Cy {colors[2]}.")
+    expect transcript.contains(again)
+    expect send("Bo", "walkthrough 1").starts_with("1. Ann said:")
+    for number in [0, 99, Int.min_value()] {
+      expect send("Bo", "walkthrough {number}").starts_with("Choose a step from 1 to")
+    }
+
+    expect send("Bo", "look").contains("Game over.")
+  })
+}

@@ -30,8 +30,16 @@ pub fn view_from(arrangement: Arrangement, seat: Seat) -> View {
 // The arrangement that a player is in, if they have this view and wear this color.
 pub fn supposing(view: View, color: Color) -> Arrangement { view.map(seen => seen else color) }
 
+pub fn recolored(arrangement: Arrangement, seat: Int, color: Color) -> Arrangement {
+  var changed = copy arrangement
+  changed[seat] = color
+  changed
+}
+
+// allow(deep-input): it's as deep as there are players, which is six at most.
 pub fn all_arrangements(size: Size) -> List<Arrangement> {
   claim every arrangement: Arrangement { result.has(arrangement) == (arrangement.size == size) }
+  claim terminates
 
   if size == 0 { return [[]] }
   shorter = all_arrangements(size - 1)

@@ -3,6 +3,7 @@ import ./command { Action, Name, Refusal }
 import ./game { Game, Phase }
 import ./marks { Color, Seat, max_players, min_players }
 import ./narration
+import ./walkthrough
 
 pub type ClientId = distinct Int
 pub data Message { to: ClientId, text: Text }
@@ -74,6 +75,7 @@ pub fn Room.act(edit self, client: ClientId, action: Action) fails Refusal {
       @sitting().game.name(seat, color)
     }
     :look => return @tell(client, @look(client))
+    :walkthrough(step) => return @tell(client, @walk_through(step))
   }
 
   @report()
@@ -135,7 +137,11 @@ fn Room.report(edit self) {
   }
 
   if not is_new_stage { return }
-  if stage.1 is :over { return @tell_everyone(@closing_words()) }
+  if stage.1 is :over {
+    @tell_everyone("\n{walkthrough.whole(@sitting().game, @sitting().names)}")
+    return @tell_everyone(@closing_words())
+  }
+
   for member in copy @members {
     @tell(member.client, narration.prompt(@sitting().game, member.seat, @sitting().names))
   }
@@ -163,6 +169,15 @@ fn Room.look(self, client: ClientId) -> Text {
     }
   )
   lines.join("\n")
+}
+
+fn Room.walk_through(self, step: Int?) -> Text fails Refusal {
+  if @latest is none or @is_playing() {
+    fail Refusal { reason: "The walkthrough comes when a game is over." }
+  }
+
+  number = step else return walkthrough.whole(@sitting().game, @sitting().names)
+  walkthrough.one_step(@sitting().game, number, @sitting().names)
 }
 
 fn Room.is_playing(self) -> Bool {

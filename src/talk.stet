@@ -32,6 +32,7 @@ const help = """
     play NUMBER       play a card from your hand
     name COLOR        name your color, once you've been called
     look              show what you see, what's been said and your hand
+    walkthrough [N]   go through the last game again, or one step of it in full
     help              show this
     quit              leave
   """

@@ -1,0 +1,59 @@
+import ./cards
+import ./marks { Color }
+
+const names: List<Text> = ["Ann", "Bo", "Cy", "Di", "Ed", "Flo"]
+
+fn finished_game(truth: Arrangement, seed: u64) -> Game {
+  var game = Game(truth, 0, seed)
+  while game.phase() is not :over { game.time_out() }
+  game
+}
+
+test "a silence is explained by who would have known" {
+  history: List<Evidence> = [
+    :said(0, cards.Statement { card: :at_least(1, :red), is_front: true }),
+    :announced([false, false, false]),
+  ]
+
+  silence = replay(3, history)[1]
+  expect silence.heading(names) == "The bell: silence.\n   Arrangements: 19 -> 7."
+  expect silence.reasons(names).map(((reason, ruled_out)) => "{reason}: {list(ruled_out)}") == [
+    "Ann would have been certain: RGG RGB RBG RBB",
+    "Bo would have been certain: GRG GRB BRG BRB",
+    "Cy would have been certain: GGR GBR BGR BBR",
+  ]
+
+  expect silence.lessons([:red, :red, :blue], 2, names) == []
+  expect silence.lessons([:red, :red, :blue], 0, names) == [
+    `   > Ann thinks: "Am I green? Bo would have been certain. So no."`,
+    `   > Ann thinks: "Am I blue? Bo would have been certain. So no."`,
+    `   > Ann now knows: "I'm red."`,
+  ]
+}
+
+type Truth = List<Color> where 3 <= it.size <= 6
+
+test "the steps list each false arrangement once, and lead each player to their color" (
+  truth: Truth,
+  seed: u64,
+) {
+  game = finished_game(truth, seed)
+  players = names[..truth.size]
+  text = whole(game, players)
+  expect text.count(" said: ") == game.rounds and text.count("The bell: ") == game.rounds
+  for seat, name in players {
+    expect text.count("{name} now knows: \"I'm {truth[seat].name}.\"") == 1
+  }
+
+  var listed: List<Text> = [letters(truth)]
+  for number in 1..=text.count("Arrangements: ") {
+    step = one_step(game, number, players)
+    for line in step.lines() {
+      if line.starts_with("     ") {
+        for word in line.words() { listed.push(word) }
+      }
+    }
+  }
+
+  expect listed.sorted() == marks.all_arrangements(truth.size).map(letters).sorted()
+}
