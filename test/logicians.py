@@ -1,0 +1,152 @@
+#!/usr/bin/env python3
+"""Plays many games at once against the built server, over real sockets.
+
+Each bot is a perfect logician that has only the words it was sent. It works out for itself who
+should be called at each ring of the bell, and what its own color is. So this checks the wording of
+the cards and the announcements, as well as the logic behind them.
+"""
+import asyncio
+import itertools
+import os
+import random
+import re
+import subprocess
+import sys
+import time
+from collections import Counter
+
+COLORS = ["red", "green", "blue"]
+NAMES = ["Ann", "Bo", "Cy", "Di", "Ed", "Flo"]
+ROOMS = int(sys.argv[1]) if len(sys.argv) > 1 else 40
+GAMES_PER_ROOM = 2
+
+
+def color_of(world, name):
+    return world[NAMES.index(name)]
+
+
+MEANINGS = {
+    r"At least one of us is (\w+)": lambda w, c: c in w,
+    r"None of us is (\w+)": lambda w, c: c not in w,
+    r"At least (\d) of us are (\w+)": lambda w, n, c: w.count(c) >= int(n),
+    r"Fewer than (\d) of us are (\w+)": lambda w, n, c: w.count(c) < int(n),
+    r"The number of (\w+) marks is exactly (\d)": lambda w, c, n: w.count(c) == int(n),
+    r"The number of (\w+) marks is not (\d)": lambda w, c, n: w.count(c) != int(n),
+    r"There are more (\w+) marks than (\w+)": lambda w, c, d: w.count(c) > w.count(d),
+    r"There are at least as many (\w+) marks as (\w+)": lambda w, c, d: w.count(c) >= w.count(d),
+    r"All three colors are worn": lambda w: len(set(w)) == 3,
+    r"At least one color isn't worn": lambda w: len(set(w)) < 3,
+    r"At least one of (\w+) and (\w+) is (\w+)": lambda w, a, b, c: c in (color_of(w, a), color_of(w, b)),
+    r"Neither (\w+) nor (\w+) is (\w+)": lambda w, a, b, c: c not in (color_of(w, a), color_of(w, b)),
+    r"(\w+) and (\w+) wear the same color": lambda w, a, b: color_of(w, a) == color_of(w, b),
+    r"(\w+) and (\w+) wear different colors": lambda w, a, b: color_of(w, a) != color_of(w, b),
+    r"Someone else wears (\w+)'s color": lambda w, a: w.count(color_of(w, a)) > 1,
+    r"Nobody else wears (\w+)'s color": lambda w, a: w.count(color_of(w, a)) == 1,
+}
+
+
+def where_true(worlds, statement):
+    [(meaning, parts)] = [
+        (meaning, match.groups())
+        for pattern, meaning in MEANINGS.items()
+        if (match := re.fullmatch(pattern + r"\.", statement))
+    ]
+    return [world for world in worlds if meaning(world, *parts)]
+
+
+def view(world, seat):
+    return world[:seat] + (None,) + world[seat + 1:]
+
+
+def where_uncertain(worlds, names):
+    """Keeps the worlds in which these players, and no others, couldn't be certain."""
+    views = Counter(view(world, seat) for world in worlds for seat in range(len(world)))
+    return [w for w in worlds if names == {NAMES[s] for s in range(len(w)) if views[view(w, s)] > 1}]
+
+
+def names_in(text):
+    return set(re.findall(r"\w+", text)) & set(NAMES)
+
+
+async def play_game(reader, writer, seat, players):
+    """Returns this player's points, and the running total that the server gives for them."""
+    me = NAMES[seat]
+    worlds = list(itertools.product(COLORS, repeat=players))
+    in_the_dark = set(NAMES[:players])
+    seen = stake = points = None
+    while True:
+        line = (await reader.readuntil()).decode().rstrip("\n")
+        if line.startswith("You see: "):
+            marks = dict(re.findall(r"(\w+) is (\w+)", line))
+            assert me not in marks
+            seen = tuple(marks.get(name) for name in NAMES[:players])
+        elif said := re.fullmatch(r'Round \d+\. \w+ says: "(.*)"', line):
+            worlds = where_true(worlds, said[1])
+        elif line.startswith("The bell rings."):
+            called, _, rest = line.partition("Still in the dark")
+            assert names_in(called) == in_the_dark - names_in(rest), line
+            in_the_dark = names_in(rest)
+            mine = [world[seat] for world in worlds if view(world, seat) == seen]
+            assert (len(mine) == 1) == (me not in in_the_dark), (line, me, mine)
+            worlds = where_uncertain(worlds, in_the_dark)
+            stake = 1 + len(in_the_dark)
+        elif line == "Type `play NUMBER`.":
+            assert me in in_the_dark
+            # A short hand refuses the higher numbers, and the bot then falls back on its first card.
+            writer.write(f"play {random.randint(1, 3)}\n".encode())
+        elif line.startswith("Choose a card"):
+            writer.write(b"play 1\n")
+        elif line.startswith("Type `name COLOR`"):
+            [color] = mine
+            writer.write(f"name {color}\n".encode())
+        elif line.startswith(f"{me} names "):
+            points = int(re.search(r"and scores (\d) point", line)[1])
+            assert points == stake, line
+        elif line.startswith("The marks were: "):
+            truth = tuple(re.findall(r" (red|green|blue)", line))
+            assert truth in worlds and view(truth, seat) == seen, line
+        elif line.startswith("Running totals: "):
+            assert points is not None and not in_the_dark
+            return points, int(re.search(rf"{me} (\d+)", line)[1])
+
+
+async def play_room(port, room, players):
+    clients = []
+    for name in NAMES[:players]:
+        reader, writer = await asyncio.open_connection("127.0.0.1", port)
+        writer.write(f"join {name} room{room}\r\n".encode())
+        await reader.readuntil(f"{name} joins.".encode())
+        clients.append((reader, writer))
+
+    totals = [0] * players
+    for _ in range(GAMES_PER_ROOM):
+        clients[0][1].write(b"start\n")
+        games = [play_game(*client, seat, players) for seat, client in enumerate(clients)]
+        for seat, (points, total) in enumerate(await asyncio.gather(*games)):
+            totals[seat] += points
+            assert total == totals[seat]
+
+    for _, writer in clients:
+        writer.close()
+
+
+async def play_rooms(port):
+    rooms = [play_room(port, room, 3 + room % 4) for room in range(ROOMS)]
+    await asyncio.wait_for(asyncio.gather(*rooms), 120)
+
+
+def main():
+    port = int(os.environ["PORT"])
+    command = [os.environ["PROGRAM"], "--listen", f"127.0.0.1:{port}"]
+    server = subprocess.Popen(command, stdout=subprocess.PIPE)
+    try:
+        assert server.stdout.readline().startswith(b"listening on")
+        began = time.monotonic()
+        asyncio.run(play_rooms(port))
+        print(f"played {ROOMS * GAMES_PER_ROOM} games in {time.monotonic() - began:.1f} s")
+    finally:
+        server.terminate()
+    assert server.wait(10) == 0
+
+
+main()
