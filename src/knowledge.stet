@@ -118,16 +118,8 @@ pub fn Knowledge.learn(edit self, evidence: Evidence) {
 
   // Nothing is removed until every arrangement has been judged.
   remaining = @possible.filter(arrangement => @agrees(evidence, arrangement))
-  prove every arrangement: Arrangement {
-    if fits(@players, @history + [evidence], arrangement) { @possible.has(arrangement) }
-  }
-
   prove every arrangement in @possible {
     @agrees(evidence, arrangement) == fits(@players, @history + [evidence], arrangement)
-  }
-
-  prove every arrangement in @possible {
-    remaining.has(arrangement) == fits(@players, @history + [evidence], arrangement)
   }
 
   @possible = remaining

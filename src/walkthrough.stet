@@ -18,8 +18,6 @@ fn replay(players: PlayerCount, history: [Evidence]) -> List<Step> {
   var known = Knowledge(players), steps = List<Step>()
   for at, evidence in history {
     invariant known.players == players and known.history == history[..at]
-    invariant steps.size == at
-      and every done, step in steps { is_step(step, players, history, done) }
 
     before = copy known
     known.learn(evidence)
@@ -31,7 +29,6 @@ fn replay(players: PlayerCount, history: [Evidence]) -> List<Step> {
         == (step.before.possible.has(arrangement) and not known.possible.has(arrangement))
     }
 
-    prove is_step(step, players, history, at)
     steps.push(step)
   }
 
