@@ -19,3 +19,18 @@
 5. I score only by naming my true color when I've just been called certain, and only once in a game.
 6. Nobody can stall a game by leaving, keeping quiet or not reading, and every game ends.
 7. The walkthrough accounts for every arrangement that was ruled out, at the step that ruled it out.
+
+## Other rules
+- A name or a room is 1 to 16 ASCII letters or digits. Case doesn't matter in anything that's typed.
+- A hand never holds a card whose true side is already public. Such a card is replaced, and a hand
+  is short if too few cards are left. Once a single arrangement remains, any card may be dealt.
+- A called player's mark is shown once their try is over, whether or not they were right. They take
+  no more turns, and the next turn waits until everyone who was called has had their try.
+- When time runs out, the speaker's first card is played, or those who were called score nothing.
+- Leaving or losing the connection gives up the seat and the running total. The mark stays in the
+  game, and the bell still judges its wearer as if they were listening.
+- Someone who joins during a game hears what's public, sees no marks, and plays in the next game.
+  That goes for a player who comes back too.
+- A room and its totals last until the last member leaves.
+- A line over 256 bytes is ignored. A client is disconnected if it's quiet for 10 minutes before
+  joining, if it reads nothing of what's waiting for a minute, or if 64 KB piles up for it.

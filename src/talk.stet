@@ -21,7 +21,8 @@ const help = """
   On your turn you play a card. It has a statement on one side and the opposite
   on the other, and the side that's true is read out to everyone. Then the bell
   rings, and you all hear who could now be certain of their color. That is
-  evidence too, and so is a silence.
+  evidence too, and so is a silence. Everyone is judged just before the bell, so
+  what you learn from it counts at the next one.
 
   If you're called, you have one try at naming your color. It's worth 1 point,
   and 1 more for each rival who is still in the dark. The rest play on.
