@@ -3,7 +3,7 @@ import random
 import ./cards { Card, Statement }
 import ./command { Refusal }
 import ./island { Island }
-import ./knowledge { is_certain }
+import ./knowledge { Evidence, is_certain }
 import ./marks { Arrangement, Color, Seat }
 
 pub const hand_size = 3
@@ -29,6 +29,26 @@ pub type Game {
   pub readonly events: List<Event> = [],
   next_seat: Seat,  // The turn goes to the first player from here on who can take it.
   shuffler: random.Rng,
+}
+  claim @standings.size == @island.knowledge.players
+  claim @hands.size == @standings.size and @has_left.size == @standings.size
+  // What the players hear is the history that they're judged by, with nothing added or left out.
+  claim @events.size == @island.knowledge.history.size
+  claim every at, event in @events { reports(event, @island.knowledge.history[at]) }
+  // Nobody is ever asked for a color that they can't know.
+  claim every seat, standing in @standings {
+    standing is :wondering
+      or is_certain(@standings.size, @island.knowledge.history, @island.true_marks(), seat)
+  }
+
+spec fn reports(event: Event, evidence: Evidence) -> Bool {
+  match event {
+    :said(_, speaker, statement) => evidence == :said(speaker, statement)
+    :announced(_, uncertain) => evidence is :announced(certain) and every seat: Int {
+      uncertain.has(seat) == (0 <= seat < certain.size and not certain[seat])
+    }
+    :named(seat, _, color, _) => evidence == :shown(seat, color)
+  }
 }
 
 // The seed decides the cards, so it mustn't have had any part in choosing the marks.
@@ -64,6 +84,53 @@ pub fn Game.reveal(self) -> Arrangement {
 
 // Plays the card with this number, counting from 1, and announces who is then certain.
 pub fn Game.play(edit self, seat: Seat, number: Int) fails Refusal {
+  // The speaker can play any card in their hand, and nobody else can play.
+  claim succeeds
+    == ((old self).phase() == :speaking(seat) and 1 <= number <= (old @hands)[seat].size)
+  claim if fails { identical(self, old self) }
+
+  // There's one statement, which is the true side of that card.
+  spec before = old self
+  spec heard = before.events.size
+  claim if succeeds {
+    @events.size >= heard + 2
+      and before.events.is_prefix_of(@events)
+      and @rounds == before.rounds + 1
+  }
+
+  claim if succeeds {
+    @events[heard] is :said(round, speaker, statement)
+      and round == @rounds
+      and speaker == seat
+      and statement.card == before.hands[seat][number - 1]
+      and statement.is_true_of(before.island.true_marks())
+  }
+
+  // Then there's one announcement, which is judged by the history up to that statement.
+  claim if succeeds {
+    is_bell(@events[heard + 1], before, @island.knowledge.history[..heard + 1])
+  }
+
+  // Just those whom it names are called, for 1 point and 1 more for each who is still in the dark.
+  claim if succeeds and @events[heard + 1] is :announced(newly_certain, uncertain) {
+    every player, standing in @standings {
+      if not newly_certain.has(player) {
+        standing == before.standings[player]
+      } else if before.has_left[player] {
+        standing == :finished(0)
+      } else {
+        standing is :called(stake) and stake == 1 + uncertain.size
+      }
+    }
+  }
+
+  // All that can follow is the showing of marks whose wearers have left.
+  claim if succeeds {
+    every at in heard + 2..@events.size {
+      @events[at] is :named(absent, none, _, 0) and before.has_left.get(absent) == true
+    }
+  }
+
   if @phase() != :speaking(seat) {
     fail Refusal { reason: "It isn't your turn to play a card." }
   }
@@ -77,19 +144,35 @@ pub fn Game.play(edit self, seat: Seat, number: Int) fails Refusal {
   @next_seat = (seat + 1) % @standings.size
   @events.push(:said(@rounds, seat, statement))
   @call_the_certain()
-  for each_seat in 0..@standings.size {
-    if @has_left[each_seat] { @forfeit(each_seat) }
-  }
-
+  @forfeit_the_absent()
   deal(edit @hands, edit @shuffler, @island.knowledge)
 }
 
+// Does this event name just those who are certain by this history and hadn't been called, and leave
+// just those who aren't certain in the dark? Each list is in the order of the seats.
+spec fn is_bell(event: Event, before: Game, history: [Evidence]) -> Bool {
+  players = before.standings.size
+  truth = before.island.true_marks()
+  seats = range_list(0, players)
+  event is :announced(newly_certain, uncertain)
+    and uncertain == seats.filter(seat => not is_certain(players, history, truth, seat))
+    and newly_certain == seats.filter(
+      seat => is_certain(players, history, truth, seat) and before.standings[seat] is :wondering
+    )
+}
+
 fn Game.call_the_certain(edit self) {
+  spec heard = old @events.size
+  claim @events.size == heard + 1 and (old @events).is_prefix_of(@events)
+  claim is_bell(@events[heard], old self, (old @island).knowledge.history)
+
   // Those who are newly certain are called, and nobody else's standing changes.
   claim @standings.size == old @standings.size
   claim every seat, before in old @standings {
     if before is :wondering and (old self).is_certain_at(seat) {
-      @standings[seat] is :called(_)
+      @standings[seat] is :called(stake)
+        and @events[heard] is :announced(_, uncertain)
+        and stake == 1 + uncertain.size
     } else {
       @standings[seat] == before
     }
@@ -97,6 +180,7 @@ fn Game.call_the_certain(edit self) {
 
   certain = @island.announce()
   seats = List.filled_by(@standings.size, seat => seat)
+  prove seats == range_list(0, @standings.size)
   uncertain = seats.filter(seat => not certain[seat])
   @events.push(
     :announced(seats.filter(seat => certain[seat] and @standings[seat] is :wondering), uncertain)
@@ -143,6 +227,22 @@ pub fn Game.time_out(edit self) {
     :speaking(seat) => @play(seat, 1) catch _ { panic("the speaker has no card") }
     :naming => for seat in 0..@standings.size { @forfeit(seat) }
     :over => {}
+  }
+}
+
+fn Game.forfeit_the_absent(edit self) {
+  claim (old @events).is_prefix_of(@events)
+    and (old @island).knowledge.history.is_prefix_of(@island.knowledge.history)
+  claim every at in old @events.size..@events.size {
+    @events[at] is :named(absent, none, _, 0) and @has_left.get(absent) == true
+  }
+
+  claim every seat, before in old @standings {
+    @standings[seat] == if before is :called(_) and @has_left[seat] { :finished(0) } else { before }
+  }
+
+  for seat in 0..@standings.size {
+    if @has_left[seat] { @forfeit(seat) }
   }
 }
 
