@@ -40,6 +40,37 @@ pub type Game {
     standing is :wondering
       or is_certain(@standings.size, @island.knowledge.history, @island.true_marks(), seat)
   }
+  // Each player who has finished was heard to have one try, and points come only from a true color.
+  claim every seat, standing in @standings {
+    @events.count(event => is_try_by(event, seat)) == if standing is :finished(_) { 1 } else { 0 }
+  }
+  claim every event in @events {
+    if event is :named(seat, guess, color, points) {
+      @standings.get(seat) == :finished(points)
+        and @island.true_marks().get(seat) == color
+        and (points == 0 or guess == color)
+    }
+  }
+  // No move changes the marks, takes back what was heard or changes a score.
+  claim every method {
+    @island.true_marks() == (old @island).true_marks()
+      and (old @events).is_prefix_of(@events)
+      and every seat, before in old @standings {
+        before is not :finished(_) or @standings.get(seat) == before
+      }
+  }
+  // Only naming a color wins points.
+  claim every method except [name, settle] {
+    every seat, standing in @standings {
+      standing is not :finished(_)
+        or standing == :finished(0)
+        or (old @standings).get(seat) == standing
+    }
+  }
+
+spec fn is_try_by(event: Event, seat: Int) -> Bool {
+  event is :named(player, _, _, _) and player == seat
+}
 
 spec fn reports(event: Event, evidence: Evidence) -> Bool {
   match event {
@@ -53,6 +84,9 @@ spec fn reports(event: Event, evidence: Evidence) -> Bool {
 
 // The seed decides the cards, so it mustn't have had any part in choosing the marks.
 pub fn Game.new(truth: Arrangement, opener: Seat, seed: u64) -> Game {
+  claim result.island.true_marks() == truth and result.events.is_empty()
+  claim every standing in result.standings { standing is :wondering }
+
   var game = Game {
     island: Island(truth),
     standings: List.filled(truth.size, :wondering),
@@ -67,13 +101,34 @@ pub fn Game.new(truth: Arrangement, opener: Seat, seed: u64) -> Game {
 }
 
 pub fn Game.phase(self) -> Phase {
+  // The next turn waits for those who are called, and the game isn't over while anyone can play on.
+  claim (result is :naming) == any standing in @standings { standing is :called(_) }
+  claim if result is :speaking(seat) { @can_speak(seat) }
+  claim if result is :over {
+    every seat in 0..@standings.size { not @can_speak(seat) }
+  }
+
   if @standings.any(standing => standing is :called(_)) { return :naming }
   for offset in 0..@standings.size {
+    invariant every earlier in 0..offset {
+      not @can_speak((@next_seat + earlier) % @standings.size)
+    }
+
     seat = (@next_seat + offset) % @standings.size
     if @standings[seat] is :wondering and not @has_left[seat] { return :speaking(seat) }
   }
 
+  prove every seat in 0..@standings.size { not @can_speak(seat) } by {
+    spec offset = (seat - @next_seat).floor_mod(@standings.size)
+    prove (@next_seat + offset) % @standings.size == seat by { cases @standings.size }
+    prove not @can_speak((@next_seat + offset) % @standings.size)
+  }
+
   :over
+}
+
+spec fn Game.can_speak(self, seat: Int) -> Bool {
+  @standings.get(seat) == :wondering and @has_left.get(seat) == false
 }
 
 pub fn Game.reveal(self) -> Arrangement {
@@ -253,6 +308,8 @@ fn Game.forfeit(edit self, seat: Seat) {
 // Showing the mark helps no rival, since they could all see it and knew that its wearer was
 // certain.
 fn Game.settle(edit self, seat: Seat, stake: Int, guess: Color?) {
+  proved require @standings.get(seat) == :called(stake)
+
   color = @island.show(seat)
   points = if guess == color { stake } else { 0 }
   @standings[seat] = :finished(points)
