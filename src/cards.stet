@@ -40,6 +40,12 @@ pub fn Statement.is_true_of(self, arrangement: Arrangement) -> Bool {
 
 // The sides that could be true, going only by what a player sees.
 pub fn Card.sides_open_to(self, view: View) -> List<Statement> {
+  claim every side: Statement {
+    result.has(side)
+      == (side.card == self
+        and Color.all.any(color => side.is_true_of(marks.supposing(view, color))))
+  }
+
   sides = Color.all.map(color => @true_side(marks.supposing(view, color)))
   [true, false].map(is_front => Statement { card: self, is_front }).filter(side => sides.has(side))
 }

@@ -23,7 +23,7 @@ pub type Event =
 pub type Game {
   pub readonly island: Island,
   pub readonly standings: List<Standing>,
-  pub readonly hands: List<List<Card>>,
+  hands: List<List<Card>>,
   pub readonly has_left: List<Bool>,
   pub readonly rounds: Int = 0,
   pub readonly events: List<Event> = [],
@@ -137,6 +137,22 @@ pub fn Game.reveal(self) -> Arrangement {
   @island.true_marks()
 }
 
+// What a player is shown of each card in their hand: the sides that could be true, going by what
+// they see.
+pub fn Game.hand_shown_to(self, seat: Seat) -> List<List<Statement>> {
+  require seat < @standings.size
+
+  claim result.size == @hands[seat].size
+  claim every at, sides in result {
+    sides.has(@hands[seat][at].true_side(@island.true_marks()))
+      and every side in sides { side.card == @hands[seat][at] }
+  }
+
+  seen = @island.view_from(seat)
+  prove marks.supposing(seen, @island.true_marks()[seat]) == @island.true_marks()
+  @hands[seat].map(card => card.sides_open_to(seen))
+}
+
 // Plays the card with this number, counting from 1, and announces who is then certain.
 pub fn Game.play(edit self, seat: Seat, number: Int) fails Refusal {
   // The speaker can play any card in their hand, and nobody else can play.
@@ -159,6 +175,10 @@ pub fn Game.play(edit self, seat: Seat, number: Int) fails Refusal {
       and speaker == seat
       and statement.card == before.hands[seat][number - 1]
       and statement.is_true_of(before.island.true_marks())
+  }
+
+  claim if succeeds and @events[heard] is :said(_, _, statement) {
+    before.hand_shown_to(seat)[number - 1].has(statement)
   }
 
   // Then there's one announcement, which is judged by the history up to that statement.

@@ -145,6 +145,33 @@ test "a game is played to its end, and the next player opens the next one" with 
   })
 }
 
+// The sides of each card in the hand that this text shows.
+fn listed_cards(text: Str) -> List<List<Text>> {
+  var cards = List<List<Text>>()
+  for line in text.lines() {
+    if line.strip_prefix("  {cards.size + 1}. ") is some(side) { cards.push([side]) }
+    if line.strip_prefix("     or: ") is some(side) { cards[cards.size - 1].push(side) }
+  }
+
+  cards
+}
+
+test "`play N` reads out the card that its player was shown as number N" with scenarios {
+  with_server(() => {
+    join(trio)
+    for number in 1..=3 {
+      for opener in trio {
+        hand = listed_cards(send(opener, "start"))
+        expect hand.size == 3 and listed_cards(send(opener, "look")) == hand
+        reply = send(opener, "play {number}")
+        expect hand[number - 1].any(side => reply.contains("Round 1. {opener} says: \"{side}\""))
+
+        _ = finish_game(trio, ["red", "red", "red"])
+      }
+    }
+  })
+}
+
 test "a game needs a room and three players, and a latecomer sees no marks" with scenarios {
   with_server(() => {
     expect send("Ann", "start").ends_with("First type `join NAME`.\n")

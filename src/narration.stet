@@ -1,5 +1,6 @@
 // The words for a game in progress. `names` has the name of the player at each seat, and a `reader`
 // is the seat of the one who'll be sent the words, if they have one.
+import ./cards { Statement }
 import ./game { Event, Game }
 import ./marks { Seat }
 
@@ -68,14 +69,23 @@ pub fn situation(game: Game, reader: Seat?, names: [Text]) -> Text {
 }
 
 fn hand(game: Game, reader: Seat, names: [Text]) -> Text {
-  seen = game.island.view_from(reader)
-  var text = "Your cards (where there are two sides, your own mark decides which is read out):"
-  for index, card in game.hands[reader] {
-    sides = card.sides_open_to(seen).map(side => side.words(names))
-    text.add("\n  {index + 1}. {sides.join("\n     or: ")}")
+  cards = numbered_cards(game, reader, names).join("\n")
+  "Your cards (where there are two sides, your own mark decides which is read out):\n{cards}"
+}
+
+fn numbered_cards(game: Game, reader: Seat, names: [Text]) -> List<Text> {
+  // The reader's own cards are listed, each under the number that plays it.
+  claim result.size == game.hand_shown_to(reader).size
+  claim every number in 1..=result.size {
+    result[number - 1] == "  {number}. {either_side(game.hand_shown_to(reader)[number - 1], names)}"
   }
 
-  text
+  shown = game.hand_shown_to(reader)
+  List.filled_by(shown.size, at => "  {at + 1}. {either_side(shown[at], names)}")
+}
+
+fn either_side(sides: [Statement], names: [Text]) -> Text {
+  sides.map(side => side.words(names)).join("\n     or: ")
 }
 
 pub fn result(game: Game, names: [Text]) -> Text {

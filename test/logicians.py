@@ -64,6 +64,17 @@ def where_uncertain(worlds, names):
     return [w for w in worlds if names == {NAMES[s] for s in range(len(w)) if views[view(w, s)] > 1}]
 
 
+def check_hand(hand, worlds, seen):
+    """Whatever color I wear, each card shows one true side. No side is shown that can't be true,
+    and no card is held whose true side is already public."""
+    assert 1 <= len(hand) <= 3
+    mine = [tuple(mark or color for mark in seen) for color in COLORS]
+    for sides in hand:
+        assert sorted(world for side in sides for world in where_true(mine, side)) == sorted(mine), sides
+        assert all(where_true(mine, side) for side in sides), sides
+        assert len(worlds) == 1 or 0 < len(where_true(worlds, sides[0])) < len(worlds), sides
+
+
 def names_in(text):
     return set(re.findall(r"\w+", text)) & set(NAMES)
 
@@ -74,14 +85,24 @@ async def play_game(reader, writer, seat, players):
     worlds = list(itertools.product(COLORS, repeat=players))
     in_the_dark = set(NAMES[:players])
     seen = stake = points = None
+    hand, chosen, shown = [], None, {}
     while True:
         line = (await reader.readuntil()).decode().rstrip("\n")
+        if named := re.match(r"(\w+) names (\w+), and scores", line):
+            shown[named[1]] = named[2]
         if line.startswith("You see: "):
             marks = dict(re.findall(r"(\w+) is (\w+)", line))
             assert me not in marks
             seen = tuple(marks.get(name) for name in NAMES[:players])
-        elif said := re.fullmatch(r'Round \d+\. \w+ says: "(.*)"', line):
-            worlds = where_true(worlds, said[1])
+        elif line.startswith("Your cards"):
+            hand = []
+        elif line.startswith(f"  {len(hand) + 1}. "):
+            hand.append([line[5:]])
+        elif line.startswith("     or: "):
+            hand[-1].append(line[9:])
+        elif said := re.fullmatch(r'Round \d+\. (\w+) says: "(.*)"', line):
+            assert said[1] != me or said[2] in chosen, (line, chosen)
+            worlds = where_true(worlds, said[2])
         elif line.startswith("The bell rings."):
             called, _, rest = line.partition("Still in the dark")
             assert names_in(called) == in_the_dark - names_in(rest), line
@@ -92,10 +113,11 @@ async def play_game(reader, writer, seat, players):
             stake = 1 + len(in_the_dark)
         elif line == "Type `play NUMBER`.":
             assert me in in_the_dark
-            # A short hand refuses the higher numbers, and the bot then falls back on its first card.
-            writer.write(f"play {random.randint(1, 3)}\n".encode())
-        elif line.startswith("Choose a card"):
-            writer.write(b"play 1\n")
+            public = [w for w in worlds if all(color_of(w, name) == shown[name] for name in shown)]
+            check_hand(hand, public, seen)
+            number = random.randint(1, len(hand))
+            chosen = hand[number - 1]
+            writer.write(f"play {number}\n".encode())
         elif line.startswith("Type `name COLOR`"):
             [color] = mine
             writer.write(f"name {color}\n".encode())
