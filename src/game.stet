@@ -11,6 +11,28 @@ pub const hand_size = 3
 // A player who has been called certain has one try at `stake` points.
 pub type Standing = wondering | called(stake: Int) | finished(points: Int)
 
+pub fn Standing.points(self) -> Int {
+  claim if self is :finished(points) { result == points } else { result == 0 }
+
+  if self is :finished(points) { points } else { 0 }
+}
+
+// The seats of those who win a game that ends this way.
+pub fn winners(standings: [Standing]) -> List<Int> {
+  // A player wins exactly when they've scored and nobody has scored more.
+  claim every seat: Int {
+    result.has(seat)
+      == (standings.get(seat) is some(own)
+        and own.points() > 0
+        and every rival in standings { rival.points() <= own.points() })
+  }
+
+  points = standings.map(standing => standing.points())
+  List
+    .filled_by(points.size, seat => seat)
+    .filter(seat => points[seat] > 0 and points[seat] == points.max())
+}
+
 pub type Phase = speaking(Seat) | naming | over
 
 // What happened in public. `guess` is none if the player left or ran out of time.

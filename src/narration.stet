@@ -1,7 +1,7 @@
 // The words for a game in progress. `names` has the name of the player at each seat, and a `reader`
 // is the seat of the one who'll be sent the words, if they have one.
 import ./cards { Statement }
-import ./game { Event, Game }
+import ./game { Event, Game, Standing }
 import ./marks { Seat }
 
 pub fn event(event: Event, names: [Text]) -> Text {
@@ -88,17 +88,16 @@ fn either_side(sides: [Statement], names: [Text]) -> Text {
   sides.map(side => side.words(names)).join("\n     or: ")
 }
 
-pub fn result(game: Game, names: [Text]) -> Text {
-  points = game.standings.map(standing => if standing is :finished(won) { won } else { 0 })
-  seats = List.filled_by(names.size, seat => seat)
-  winners = seats.filter(seat => points[seat] > 0 and points[seat] == points.max())
+pub fn result(standings: [Standing], names: [Text]) -> Text {
+  points = List.filled_by(names.size, seat => "{names[seat]} {standings[seat].points()}")
+  winners = game.winners(standings)
   verdict = match winners {
     [] => "Nobody scored."
     [winner] => "{names[winner]} wins."
     else => "{who(winners, names)} share the win."
   }
 
-  "Game over. {verdict}\nPoints: {seats.map(seat => "{names[seat]} {points[seat]}").join(", ")}."
+  "Game over. {verdict}\nPoints: {points.join(", ")}."
 }
 
 // As in "Ann, Bo and Cy".

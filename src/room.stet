@@ -148,12 +148,21 @@ fn Room.report(edit self) {
 }
 
 fn Room.closing_words(self) -> Text {
-  "\n{narration.result(@sitting().game, @sitting().names)}\n{@totals()}\nType `start` to play again."
+  "\n{narration.result(@sitting().game.standings, @sitting().names)}\n{@totals()}\nType `start` to play again."
 }
 
 fn Room.totals(self) -> Text {
-  ranked = @members.sorted_by(member => -member.total)
-  "Running totals: {ranked.map(member => "{member.name} {member.total}").join(", ")}."
+  "Running totals: {ranked(@members).map(member => "{member.name} {member.total}").join(", ")}."
+}
+
+fn ranked(members: [Member]) -> List<Member> {
+  // Everyone is listed once, and nobody is above someone with a higher total.
+  claim is_permutation(result, members)
+  claim every below in 0..result.size {
+    every above in 0..below { result[above].total >= result[below].total }
+  }
+
+  members.sorted_by(member => -member.total)
 }
 
 fn Room.look(self, client: ClientId) -> Text {

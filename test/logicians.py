@@ -79,17 +79,19 @@ def names_in(text):
     return set(re.findall(r"\w+", text)) & set(NAMES)
 
 
+def scores_in(line):
+    return [(name, int(points)) for name, points in re.findall(r"(\w+) (\d+)", line)]
+
+
 async def play_game(reader, writer, seat, players):
-    """Returns this player's points, and the running total that the server gives for them."""
+    """Returns everyone's points, and the running totals in the order that the server gives them."""
     me = NAMES[seat]
     worlds = list(itertools.product(COLORS, repeat=players))
     in_the_dark = set(NAMES[:players])
-    seen = stake = points = None
-    hand, chosen, shown = [], None, {}
+    seen = stake = None
+    hand, chosen, shown, points = [], None, {}, {}
     while True:
         line = (await reader.readuntil()).decode().rstrip("\n")
-        if named := re.match(r"(\w+) names (\w+), and scores", line):
-            shown[named[1]] = named[2]
         if line.startswith("You see: "):
             marks = dict(re.findall(r"(\w+) is (\w+)", line))
             assert me not in marks
@@ -121,15 +123,20 @@ async def play_game(reader, writer, seat, players):
         elif line.startswith("Type `name COLOR`"):
             [color] = mine
             writer.write(f"name {color}\n".encode())
-        elif line.startswith(f"{me} names "):
-            points = int(re.search(r"and scores (\d) point", line)[1])
-            assert points == stake, line
+        elif " names " in line:
+            name, color, won = re.match(r"(\w+) names (\w+), and scores (\d) point", line).groups()
+            assert name not in points and int(won) == stake, line
+            shown[name], points[name] = color, stake
         elif line.startswith("The marks were: "):
             truth = tuple(re.findall(r" (red|green|blue)", line))
             assert truth in worlds and view(truth, seat) == seen, line
+        elif line.startswith("Game over. "):
+            assert names_in(line) == {name for name in points if points[name] == max(points.values())}, line
+        elif line.startswith("Points: "):
+            assert dict(scores_in(line)) == points, line
         elif line.startswith("Running totals: "):
-            assert points is not None and not in_the_dark
-            return points, int(re.search(rf"{me} (\d+)", line)[1])
+            assert len(points) == players and not in_the_dark
+            return points, scores_in(line)
 
 
 async def play_room(port, room, players):
@@ -140,13 +147,15 @@ async def play_room(port, room, players):
         await reader.readuntil(f"{name} joins.".encode())
         clients.append((reader, writer))
 
-    totals = [0] * players
+    totals = Counter()
     for _ in range(GAMES_PER_ROOM):
         clients[0][1].write(b"start\n")
         games = [play_game(*client, seat, players) for seat, client in enumerate(clients)]
-        for seat, (points, total) in enumerate(await asyncio.gather(*games)):
-            totals[seat] += points
-            assert total == totals[seat]
+        [(points, ranking), *others] = await asyncio.gather(*games)
+        assert all(other == (points, ranking) for other in others)
+        totals.update(points)
+        assert dict(ranking) == totals
+        assert [total for _, total in ranking] == sorted(totals.values(), reverse=True), ranking
 
     for _, writer in clients:
         writer.close()
