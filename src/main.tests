@@ -1,11 +1,18 @@
 // These tests run the real main on a simulated network and clock.
 import tasks
 import server/scenarios { checkpoint, close, send_sigterm, wait, write_bytes }
+import ./dice
+import ./marks { Arrangement }
 
 fn with_server(scenario: fn()) { with_settings([], scenario) }
 
 fn with_settings(settings: List<Str>, scenario: fn()) {
   scenarios.run(main, settings: ["--listen", "127.0.0.1:8090"] + settings, scenario)
+}
+
+// Every game has these marks, and its cards come from this seed.
+fn with_marks(truth: Arrangement, seed: u64, scenario: fn()) {
+  with Random = dice.loaded(truth, seed) { with_server(scenario) }
 }
 
 // Sends a line on the named connection, which stays open, and returns what has arrived on it.
@@ -142,6 +149,14 @@ test "a game is played to its end, and the next player opens the next one" with 
 
     expect send("Bo", "play 1").starts_with("No game is under way.")
     expect send("Bo", "start").contains("Your turn.")
+  })
+}
+
+test "any arrangement may be drawn" with scenarios {
+  truth = each(marks.all_arrangements(3))
+  with_marks(truth, 0, () => {
+    join(trio)
+    expect start_game(trio) == truth.map(color => Text(color.name))
   })
 }
 

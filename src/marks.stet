@@ -18,6 +18,17 @@ pub type Arrangement = List<Color>
 // What one player sees at each seat, which at their own is nothing.
 pub type View = List<Color?>
 
+// Certainty counts every arrangement as possible, so each has to be as likely as any other.
+pub fn draw(players: PlayerCount) -> Arrangement {
+  // Each seat has a roll of its own, with three outcomes that stand for the three colors.
+  claim result.size == players and Random.below.calls.size == players
+  claim every seat, roll in Random.below.calls {
+    roll.args.n == 3 and roll.result == Int(result[seat])
+  }
+
+  List.filled_by(players, _ => Color.all[Random.below(Color.all.size)])
+}
+
 pub fn view_from(arrangement: Arrangement, seat: Seat) -> View {
   claim result.size == arrangement.size
   claim every at in 0..result.size {

@@ -94,13 +94,22 @@ pub fn Room.time_out_if_overdue(edit self, now: MonotonicTime) {
 }
 
 fn Room.start(edit self) fails Refusal {
+  // The marks are those that were just drawn, and the cards have a seed that owes nothing to them.
+  claim before Game.new(truth, _, _) { last marks.draw(_) returned drawn and truth == drawn }
+  claim before Game.new(_, _, seed) {
+    last Random.bytes(_) returned bytes and bytes.size == 8 and seed == bytes.load_le64(0)
+  }
+
+  // Nothing is drawn again, which could favor some arrangements.
+  claim marks.draw.calls.size <= 1 and Random.bytes.calls.size <= 1
+
   players = @members.size
   if @is_playing() { fail Refusal { reason: "A game is already under way." } }
   if players < min_players {
     fail Refusal { reason: "A game needs at least {min_players} players." }
   }
 
-  truth = List.filled_by(players, _ => Color.all[Random.below(Color.all.size)])
+  truth = marks.draw(players)
   opener = @games_begun % players  // Speaking first is an advantage, so it goes around.
   @games_begun += 1
   @latest = Sitting {
