@@ -1,0 +1,122 @@
+import ./dice
+import ./marks { Arrangement }
+
+const move_time = 1m
+const people: List<Name> = ["Ann", "Bo", "Cy", "Di", "Ed", "Flo", "Gus"]
+
+// Someone is a position in `people`, which is also their ClientId and their first seat.
+type Someone = Int where 0 <= it <= max_players
+type CardNumber = Int where 1 <= it <= 3
+
+// `take_turn` is made by whomever the game is waiting for, so that games get somewhere.
+type Move = take_turn(CardNumber, Color) | act(Someone, Action) | come_or_go(Someone) | time_out
+type Moves = List<Move> where it.size <= 12
+type Truth = List<Color> where min_players <= it.size <= max_players
+
+fn room_of(players: Int) -> Room {
+  var room = Room("reef", move_time)
+  for at in 0..players { room.join(ClientId(at), people[at]) }
+  room
+}
+
+// Returns all that's sent because of the move, including a refusal.
+fn Room.make(edit self, move: Move) -> List<Message> {
+  match move {
+    :take_turn(number, color) => for member in copy @members {
+      if member.seat is some(seat) {
+        game = @sitting().game
+        if game.standings[seat] is :called(_) {
+          return @make(:act(Int(member.client), :name(color)))
+        }
+
+        if game.phase() == :speaking(seat) { return @make(:act(Int(member.client), :play(number))) }
+      }
+    }
+    :act(someone, action) => if @has(someone) {
+      @act(ClientId(someone), action) catch refusal { @tell(ClientId(someone), refusal.reason) }
+    }
+    :come_or_go(someone) => if @has(someone) {
+      @leave(ClientId(someone))
+    } else {
+      @join(ClientId(someone), people[someone]) catch refusal {
+        @tell(ClientId(someone), refusal.reason)
+      }
+    }
+    :time_out => @time_out_if_overdue(Clock.monotonic() + move_time)
+  }
+
+  @take_messages()
+}
+
+fn Room.has(self, someone: Someone) -> Bool {
+  @members.any(member => member.client == ClientId(someone))
+}
+
+fn Room.start_with(edit self, truth: Arrangement, seed: u64) -> List<Message> {
+  with Random = dice.loaded(truth, seed) { @make(:act(0, :start)) }
+}
+
+const every_action: List<Action> = [
+  :look,
+  :start,
+  :walkthrough(none),
+  :walkthrough(1),
+  :name(:red),
+  :name(:green),
+  :name(:blue),
+  :play(0),
+  :play(1),
+  :play(2),
+  :play(3),
+  :play(4),
+]
+
+// Is this room's game still going, with these marks among those that fit all that's been heard?
+fn Room.might_be(self, truth: Arrangement) -> Bool {
+  @is_playing() and @sitting().game.island.knowledge.possible.has(truth)
+}
+
+// Leaves out what's sent to those who can see the mark at this seat.
+fn Room.unless_seeing(self, seat: Seat, messages: [Message]) -> List<Message> {
+  messages.filter(
+    message => not @members.any(
+      member => member.client == message.to and member.seat is some(own) and own != seat
+    )
+  )
+}
+
+// Plays in two rooms that differ only in one mark. Neither its wearer nor someone who's watching
+// may be able to tell them apart, for as long as both fit what everyone has heard.
+test "nothing that a player or a watcher is sent gives a mark away" (
+  truth: Truth,
+  seed: u64,
+  any_seat: Seat,
+  is_next_color: Bool,
+  moves: Moves,
+) {
+  seat = any_seat % truth.size
+  color = Color.all[(Int(truth[seat]) + if is_next_color { 1 } else { 2 }) % 3]
+  other_truth = marks.recolored(truth, seat, color)
+  var room = room_of(truth.size), twin = room_of(truth.size)
+  opening = room.start_with(truth, seed)
+  twin_opening = twin.start_with(other_truth, seed)
+  expect room.unless_seeing(seat, opening) == twin.unless_seeing(seat, twin_opening)
+
+  for move in [:come_or_go(max_players)] + moves {
+    sent = room.make(move)
+    twin_sent = twin.make(move)
+    if not room.might_be(other_truth) { return }
+    expect room.unless_seeing(seat, sent) == twin.unless_seeing(seat, twin_sent)
+
+    for someone in [seat, max_players] {
+      for action in every_action {
+        var tried = copy room, twin_tried = copy twin
+        reply = tried.make(:act(someone, action))
+        twin_reply = twin_tried.make(:act(someone, action))
+        if tried.might_be(other_truth) {
+          expect tried.unless_seeing(seat, reply) == twin_tried.unless_seeing(seat, twin_reply)
+        }
+      }
+    }
+  }
+}
