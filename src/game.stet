@@ -1,9 +1,11 @@
 // One game: whose turn it is, what's in each hand, and who has scored.
+part secrecy/game
+
 import random
 import ./cards { Card, Statement }
 import ./command { Refusal }
 import ./island { Island }
-import ./knowledge { Evidence, is_certain }
+import ./knowledge { Evidence, Knowledge, fits, is_certain, look_alike }
 import ./marks { Arrangement, Color, Seat }
 
 pub const hand_size = 3
@@ -56,7 +58,9 @@ pub type Game {
   claim @hands.size == @standings.size and @has_left.size == @standings.size
   // What the players hear is the history that they're judged by, with nothing added or left out.
   claim @events.size == @island.knowledge.history.size
-  claim every at, event in @events { reports(event, @island.knowledge.history[at]) }
+  claim every at, event in @events {
+    reports(event, @island.knowledge.history[at], @standings.size)
+  }
   // Nobody is ever asked for a color that they can't know.
   claim every seat, standing in @standings {
     standing is :wondering
@@ -94,12 +98,14 @@ spec fn is_try_by(event: Event, seat: Int) -> Bool {
   event is :named(player, _, _, _) and player == seat
 }
 
-spec fn reports(event: Event, evidence: Evidence) -> Bool {
+spec fn reports(event: Event, evidence: Evidence, players: Int) -> Bool {
   match event {
     :said(_, speaker, statement) => evidence == :said(speaker, statement)
-    :announced(_, uncertain) => evidence is :announced(certain) and every seat: Int {
-      uncertain.has(seat) == (0 <= seat < certain.size and not certain[seat])
-    }
+    :announced(_, uncertain) => evidence is :announced(certain)
+      and certain.size == players
+      and every seat: Int {
+        uncertain.has(seat) == (0 <= seat < certain.size and not certain[seat])
+      }
     :named(seat, _, color, _) => evidence == :shown(seat, color)
   }
 }
@@ -118,7 +124,7 @@ pub fn Game.new(truth: Arrangement, opener: Seat, seed: u64) -> Game {
     shuffler: random.new(seed),
   }
 
-  deal(edit game.hands, edit game.shuffler, game.island.knowledge)
+  game.deal()
   game
 }
 
@@ -221,11 +227,27 @@ pub fn Game.play(edit self, seat: Seat, number: Int) fails Refusal {
     }
   }
 
-  // All that can follow is the showing of marks whose wearers have left.
+  // All that follows is the end of the try for each of those who has left.
+  claim if succeeds and @events[heard + 1] is :announced(newly_certain, _) {
+    are_forfeits(
+      @events[heard + 2..],
+      range_list(0, @standings.size)
+        .filter(player => newly_certain.has(player) and before.has_left[player]),
+    )
+  }
+
+  // The turn passes on, and the card is replaced with the help of nothing but what's public.
   claim if succeeds {
-    every at in heard + 2..@events.size {
-      @events[at] is :named(absent, none, _, 0) and before.has_left.get(absent) == true
-    }
+    @next_seat == (seat + 1) % @standings.size
+      and @has_left == before.has_left
+      and identical(
+        (@hands, @shuffler),
+        refilled(
+          before.hands.with_item_at(seat, before.hands[seat].without(number - 1)),
+          before.shuffler,
+          cards_to_deal(@island.knowledge),
+        ),
+      )
   }
 
   if @phase() != :speaking(seat) {
@@ -241,8 +263,8 @@ pub fn Game.play(edit self, seat: Seat, number: Int) fails Refusal {
   @next_seat = (seat + 1) % @standings.size
   @events.push(:said(@rounds, seat, statement))
   @call_the_certain()
-  @forfeit_the_absent()
-  deal(edit @hands, edit @shuffler, @island.knowledge)
+  @forfeit(@has_left)
+  @deal()
 }
 
 // Does this event name just those who are certain by this history and hadn't been called, and leave
@@ -309,42 +331,67 @@ pub fn Game.name(edit self, seat: Seat, guess: Color) fails Refusal {
     :finished(_) => fail Refusal { reason: "You've had your try in this game." }
     :called(stake) => @settle(seat, stake, guess)
   }
+
+  @deal()
 }
 
 // The player's mark stays in the game, and so do the announcements about what they could know.
 pub fn Game.leave(edit self, seat: Seat) {
   @has_left[seat] = true
-  @forfeit(seat)
+  :called(stake) = @standings[seat] else return
+  @settle(seat, stake, none)
+  @deal()
 }
 
 // Stops waiting: it plays the speaker's first card, or ends the tries of those who haven't
 // answered.
 pub fn Game.time_out(edit self) {
+  claim if (old self).phase() is :naming {
+    are_forfeits(
+      @events[old @events.size..],
+      range_list(0, @standings.size).filter(seat => (old @standings)[seat] is :called(_)),
+    )
+  }
+
   match @phase() {
     :speaking(seat) => @play(seat, 1) catch _ { panic("the speaker has no card") }
-    :naming => for seat in 0..@standings.size { @forfeit(seat) }
+    :naming => {
+      @forfeit(List.filled(@standings.size, true))
+      @deal()
+    }
     :over => {}
   }
 }
 
-fn Game.forfeit_the_absent(edit self) {
-  claim (old @events).is_prefix_of(@events)
-    and (old @island).knowledge.history.is_prefix_of(@island.knowledge.history)
-  claim every at in old @events.size..@events.size {
-    @events[at] is :named(absent, none, _, 0) and @has_left.get(absent) == true
-  }
+// Ends the try of each player who is called, if `is_out` is set for their seat.
+fn Game.forfeit(edit self, is_out: [Bool]) {
+  require is_out.size == @standings.size
 
+  claim (old @island).knowledge.history.is_prefix_of(@island.knowledge.history)
+  claim are_forfeits(
+    @events[old @events.size..],
+    range_list(0, is_out.size)
+      .filter(seat => (old @standings)[seat] is :called(_) and is_out[seat]),
+  )
   claim every seat, before in old @standings {
-    @standings[seat] == if before is :called(_) and @has_left[seat] { :finished(0) } else { before }
+    @standings[seat] == if before is :called(_) and is_out[seat] { :finished(0) } else { before }
   }
 
   for seat in 0..@standings.size {
-    if @has_left[seat] { @forfeit(seat) }
+    invariant old @events.size <= @events.size
+    invariant are_forfeits(
+      @events[old @events.size..],
+      range_list(0, seat).filter(done => (old @standings)[done] is :called(_) and is_out[done]),
+    )
+
+    if @standings[seat] is :called(stake) and is_out[seat] { @settle(seat, stake, none) }
   }
 }
 
-fn Game.forfeit(edit self, seat: Seat) {
-  if @standings[seat] is :called(stake) { @settle(seat, stake, none) }
+// Do these events end the tries of just these players, in order, with no color named?
+spec fn are_forfeits(events: [Event], seats: [Int]) -> Bool {
+  events.size == seats.size
+    and every at, event in events { event is :named(seat, none, _, 0) and seat == seats[at] }
 }
 
 // Showing the mark helps no rival, since they could all see it and knew that its wearer was
@@ -356,19 +403,31 @@ fn Game.settle(edit self, seat: Seat, stake: Int, guess: Color?) {
   points = if guess == color { stake } else { 0 }
   @standings[seat] = :finished(points)
   @events.push(:named(seat, guess, color, points))
-  deal(edit @hands, edit @shuffler, @island.knowledge)
 }
 
 // Fills each hand with cards that would rule something out, in place of any that no longer would.
 // Only public knowledge goes into this, or a hand would be private evidence.
-fn deal(edit hands: List<List<Card>>, edit shuffler: random.Rng, known: knowledge.Knowledge) {
+fn Game.deal(edit self) {
+  (@hands, @shuffler) = refilled(@hands, @shuffler, cards_to_deal(@island.knowledge))
+}
+
+fn cards_to_deal(known: Knowledge) -> List<Card> {
   deck = cards.deck(known.players)
   open = deck.filter(card => known.is_open(card))
 
   // If an announcement has left one arrangement, any statement will bring on the last announcement.
-  choices = if open.is_empty() { deck } else { open }
+  if open.is_empty() { deck } else { open }
+}
+
+fn refilled(
+  take hands: List<List<Card>>,
+  take shuffler: random.Rng,
+  choices: [Card],
+) -> (List<List<Card>>, random.Rng) {
   for edit hand in hands {
     hand.retain(card => choices.has(card))
     hand.append(shuffler.sample(choices.filter(card => not hand.has(card)), hand_size - hand.size))
   }
+
+  (hands, shuffler)
 }

@@ -1,0 +1,161 @@
+// Proves that no move gives a mark away. Twins are games that differ only in one mark, and they
+// stay twins for as long as both sets of marks fit what's been heard. Nothing calls this code.
+part of game
+
+pub spec fn Game.is_twin_of(self, other: Game, hidden: Seat) -> Bool {
+  @island.is_twin_of(other.island, hidden) and identical(self, Game { ..other, island: @island })
+}
+
+// Do the other game's marks fit all that's been heard in this one?
+pub spec fn Game.might_be(self, other: Game) -> Bool {
+  @island.knowledge.possible.has(other.island.true_marks())
+}
+
+// Every way that a game can change. Add a case for each new one.
+pub type Change = play(Seat, Int) | name(Seat, Color) | leave(Seat) | time_out
+
+pub data Outcome { game: Game, refusal: Refusal? = none }
+
+// A claim can't make a call that edits, so this works on a copy. To a proof, the result is none if
+// the call panics.
+pub fn outcome_of(take game: Game, change: Change) -> Outcome? {
+  {
+    match change {
+      :play(seat, number) => game.play(seat, number)
+      :name(seat, guess) => game.name(seat, guess)
+      :leave(seat) => game.leave(seat)
+      :time_out => game.time_out()
+    }
+  } catch refusal {
+    return Outcome { game, refusal }
+  }
+
+  Outcome { game }
+}
+
+// A refusal is the same word for word, and only what's heard in public can part the twins.
+pub spec fn Outcome.matches(self, other: Outcome, hidden: Seat) -> Bool {
+  @refusal == other.refusal
+    and if @game.might_be(other.game) { @game.is_twin_of(other.game, hidden) }
+}
+
+pub proof fn same_deal(
+  truth: Arrangement,
+  other: Arrangement,
+  hidden: Seat,
+  opener: Seat,
+  seed: u64,
+) {
+  require look_alike(truth, other, hidden)
+  claim if Game(truth, opener, seed) returns game and Game(other, opener, seed) returns twin {
+    game.is_twin_of(twin, hidden)
+  }
+}
+
+pub proof fn keeps_secret(game: Game, twin: Game, hidden: Seat, change: Change) {
+  require game.is_twin_of(twin, hidden)
+  claim if outcome_of(game, change) is some(outcome) and outcome_of(twin, change) is some(other) {
+    outcome.matches(other, hidden)
+  }
+
+  next = outcome_of(game, change)?.game else return
+  next_twin = outcome_of(twin, change)?.game else return
+  same_cards_to_deal(next.island.knowledge, next_twin.island.knowledge)
+  prove game.phase() == twin.phase()
+  match change {
+    :play(seat, number) => play_keeps_secret(game, twin, hidden, seat, number)
+    :time_out if game.phase() is :speaking(seat) => play_keeps_secret(game, twin, hidden, seat, 1)
+    :time_out if game.phase() is :naming and next.might_be(next_twin) => {
+      prove next.standings == next_twin.standings
+      prove next.events.size == next_twin.events.size
+      prove every player in 0..game.standings.size {
+        next.standings[player] is :wondering
+          or game.island.true_marks()[player] == twin.island.true_marks()[player]
+      }
+
+      prove every at in game.events.size..next.events.size {
+        next.events[at] is :named(seat, none, _, 0)
+          and next_twin.events[at] is :named(same, none, _, 0)
+          and seat == same
+      }
+
+      prove every at in game.events.size..next.events.size {
+        next.events[at] == next_twin.events[at]
+      }
+
+      prove next.events == next_twin.events
+      prove next.island.knowledge.history == next_twin.island.knowledge.history
+    }
+    else => {}
+  }
+}
+
+proof fn play_keeps_secret(game: Game, twin: Game, hidden: Seat, seat: Seat, number: Int) {
+  require game.is_twin_of(twin, hidden)
+  claim if outcome_of(game, :play(seat, number)) is some(outcome)
+      and outcome_of(twin, :play(seat, number)) is some(other) {
+    outcome.matches(other, hidden)
+  }
+
+  outcome = outcome_of(game, :play(seat, number)) else return
+  next = outcome.game
+  next_twin = outcome_of(twin, :play(seat, number))?.game else return
+  if outcome.refusal is not none or not next.might_be(next_twin) { return }
+
+  players = game.standings.size
+  heard = game.events.size
+  history = next.island.knowledge.history
+  truth = game.island.true_marks()
+  other = twin.island.true_marks()
+
+  // The statement is true of both.
+  fits_earlier(players, history, other, heard + 1)
+  prove next.events[heard] == next_twin.events[heard]
+  prove history[..heard + 1] == next_twin.island.knowledge.history[..heard + 1]
+
+  // The announcement is true of both.
+  fits_earlier(players, history, other, heard + 2)
+  fits_earlier(players, history, truth, heard + 2)
+  prove history[..heard + 2][..heard + 1] == history[..heard + 1]
+  prove every player in 0..players {
+    is_certain(players, history[..heard + 1], truth, player)
+      == is_certain(players, history[..heard + 1], other, player)
+  }
+
+  prove next.events[heard + 1] == next_twin.events[heard + 1]
+  prove next.standings == next_twin.standings
+
+  // A mark is only shown once its wearer is certain, and then it's the same in both.
+  prove next.events.size == next_twin.events.size
+  prove every player in 0..players {
+    next.standings[player] is :wondering or truth[player] == other[player]
+  }
+
+  prove next.events == next_twin.events
+  prove history == next_twin.island.knowledge.history
+  same_cards_to_deal(next.island.knowledge, next_twin.island.knowledge)
+}
+
+proof fn same_cards_to_deal(known: Knowledge, other: Knowledge) {
+  claim if known.players == other.players and known.history == other.history {
+    cards_to_deal(known) == cards_to_deal(other)
+  }
+
+  if known.players != other.players or known.history != other.history { return }
+  prove every arrangement: Arrangement {
+    known.possible.has(arrangement) == other.possible.has(arrangement)
+  }
+
+  prove every card: Card { known.is_open(card) == other.is_open(card) }
+  filter_same(cards.deck(known.players), card => known.is_open(card), card => other.is_open(card))
+}
+
+proof fn fits_earlier(players: Int, history: [Evidence], arrangement: Arrangement, size: Int) {
+  require 0 <= size <= history.size, fits(players, history, arrangement)
+  claim fits(players, history[..size], arrangement)
+  decreases history.size
+
+  if size < history.size {
+    fits_earlier(players, history[..history.size - 1], arrangement, size)
+  }
+}
