@@ -5,7 +5,7 @@ import random
 import ./cards { Card, Statement }
 import ./command { Refusal }
 import ./island { Island }
-import ./knowledge { Evidence, Knowledge, fits, is_certain, look_alike }
+import ./knowledge { Evidence, Knowledge, fits, is_certain }
 import ./marks { Arrangement, Color, Seat }
 
 pub const hand_size = 3

@@ -1,7 +1,7 @@
 // The true marks, beside what everyone knows of them. Whatever is made public about the marks goes
 // through a call here, which adds it to the history.
 import ./cards { Card, Statement }
-import ./knowledge { Knowledge, is_certain, look_alike }
+import ./knowledge { Knowledge, is_certain }
 import ./marks { Arrangement, Color, Seat, View }
 
 pub type Island { truth: Arrangement, pub readonly knowledge: Knowledge }
@@ -62,9 +62,4 @@ pub proof fn nobody_is_misled(island: Island, seat: Seat) {
   require seat < island.knowledge.players
 
   claim island.knowledge.colors_open_to(island.truth, seat).has(island.truth[seat])
-}
-
-// Has everyone heard the same on both islands, and are the marks the same except at this seat?
-pub spec fn Island.is_twin_of(self, other: Island, hidden: Seat) -> Bool {
-  @knowledge.history == other.knowledge.history and look_alike(@truth, other.truth, hidden)
 }

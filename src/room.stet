@@ -1,7 +1,9 @@
 // A room: the people in it, the games that they play, and what each of them is told.
+part secrecy/room
+
 import ./command { Action, Name, Refusal }
-import ./game { Game, Phase }
-import ./marks { Color, Seat, max_players, min_players }
+import ./game { Event, Game, Phase }
+import ./marks { Arrangement, Seat, max_players, min_players }
 import ./narration
 import ./walkthrough
 
@@ -17,7 +19,7 @@ data Sitting {
   names: List<Text>,  // by seat
   events_told: Size = 0,
   prompted_for: (Int, Phase)? = none,  // a round, and a phase in it
-  prompted_at: MonotonicTime,
+  prompted_at: MonotonicTime? = none,
 }
 
 pub type Room {
@@ -33,8 +35,12 @@ pub fn Room.new(name: Name, move_time: Duration) -> Room { Room { name, move_tim
 
 pub fn Room.is_empty(self) -> Bool { @members.is_empty() }
 
-// Returns what the calls since the last one have left to be sent, in order.
-pub fn Room.take_messages(edit self) -> List<Message> { replace(edit @unsent, []) }
+// Returns what the calls since the last one have left to be sent, in order. The time for a move
+// starts when its prompt is taken.
+pub fn Room.take_messages(edit self, now: MonotonicTime) -> List<Message> {
+  if @latest is not none { @report(now) }
+  replace(edit @unsent, [])
+}
 
 pub fn Room.join(edit self, client: ClientId, name: Name) fails Refusal {
   if @members.size >= max_players {
@@ -57,10 +63,7 @@ pub fn Room.join(edit self, client: ClientId, name: Name) fails Refusal {
 pub fn Room.leave(edit self, client: ClientId) {
   member = @members.remove(@position_of(client))
   @tell_everyone("{member.name} leaves.")
-  if member.seat is some(seat) and edit @latest is some(sitting) {
-    sitting.game.leave(seat)
-    @report()
-  }
+  if member.seat is some(seat) and edit @latest is some(sitting) { sitting.game.leave(seat) }
 }
 
 pub fn Room.act(edit self, client: ClientId, action: Action) fails Refusal {
@@ -74,15 +77,13 @@ pub fn Room.act(edit self, client: ClientId, action: Action) fails Refusal {
       seat = @seat_of(client)
       @sitting().game.name(seat, color)
     }
-    :look => return @tell(client, @look(client))
-    :walkthrough(step) => return @tell(client, @walk_through(step))
+    :look => @tell(client, @look(client))
+    :walkthrough(step) => @tell(client, @walk_through(step))
   }
-
-  @report()
 }
 
 pub fn Room.is_overdue(self, now: MonotonicTime) -> Bool {
-  @is_playing() and now - @sitting().prompted_at >= @move_time
+  @is_playing() and @sitting().prompted_at is some(since) and now - since >= @move_time
 }
 
 pub fn Room.time_out_if_overdue(edit self, now: MonotonicTime) {
@@ -90,7 +91,6 @@ pub fn Room.time_out_if_overdue(edit self, now: MonotonicTime) {
   is_naming = @sitting().game.phase() is :naming
   @tell_everyone(if is_naming { "Time's up." } else { "Time's up, so the first card is played." })
   @sitting().game.time_out()
-  @report()
 }
 
 fn Room.start(edit self) fails Refusal {
@@ -109,41 +109,42 @@ fn Room.start(edit self) fails Refusal {
     fail Refusal { reason: "A game needs at least {min_players} players." }
   }
 
-  truth = marks.draw(players)
-  opener = @games_begun % players  // Speaking first is an advantage, so it goes around.
-  @games_begun += 1
-  @latest = Sitting {
-    game: Game(truth, opener, Random.bytes(8).load_le64(0)),
-    names: @members.map(member => member.name),
-    prompted_at: Clock.monotonic(),
-  }
+  @begin(marks.draw(players), Random.bytes(8).load_le64(0))
+}
 
-  for seat, edit member in @members { member.seat = seat }
+fn Room.begin(edit self, truth: Arrangement, seed: u64) {
+  opener = @games_begun % truth.size  // Speaking first is an advantage, so it goes around.
+  @games_begun += 1
+  @latest = Sitting { game: Game(truth, opener, seed), names: @members.map(member => member.name) }
+  @members = seated(@members)
   @tell_everyone("\n=== Game {@games_begun} ===")
   @tell_everyone(
     "Each of you now wears a red, green or blue mark. You have {@move_time} for each move."
   )
-  for seat in 0..players {
-    @tell(@members[seat].client, narration.view(@sitting().game, seat, @sitting().names))
-  }
+  @unsent.append(views(@members, @sitting()))
+}
+
+fn seated(members: [Member]) -> List<Member> {
+  List.filled_by(members.size, seat => Member { ..members[seat], seat })
+}
+
+fn views(members: [Member], sitting: Sitting) -> List<Message> {
+  List.filled_by(members.size, seat => Message {
+    to: members[seat].client,
+    text: narration.view(sitting.game, seat, sitting.names),
+  })
 }
 
 // Tells the room what has happened since the last report, and whom the game is now waiting for.
-fn Room.report(edit self) {
+fn Room.report(edit self, now: MonotonicTime) {
   edit sitting = @sitting()
   news = copy sitting.game.events[replace(edit sitting.events_told, sitting.game.events.size)..]
   stage = (sitting.game.rounds, sitting.game.phase())
   is_new_stage = replace(edit sitting.prompted_for, stage) != stage
-  if is_new_stage { sitting.prompted_at = Clock.monotonic() }
+  if is_new_stage { sitting.prompted_at = now }
 
-  for event in news {
-    @tell_everyone(narration.event(event, @sitting().names))
-    if event is :named(seat, _, _, points) {
-      for edit member in @members {
-        if member.seat == seat { member.total += points }
-      }
-    }
-  }
+  @unsent.append(told(@members, news, @sitting().names))
+  credit(edit @members, news)
 
   if not is_new_stage { return }
   if stage.1 is :over {
@@ -151,9 +152,35 @@ fn Room.report(edit self) {
     return @tell_everyone(@closing_words())
   }
 
-  for member in copy @members {
-    @tell(member.client, narration.prompt(@sitting().game, member.seat, @sitting().names))
+  @unsent.append(prompts(@members, @sitting()))
+}
+
+fn told(members: [Member], news: [Event], names: [Text]) -> List<Message> {
+  news.flat_map(event => to_everyone(members, narration.event(event, names)))
+}
+
+fn credit(edit members: List<Member>, news: [Event]) {
+  // A total grows by just the points that were scored at its owner's seat.
+  claim members.size == old members.size
+  claim every at, before in old members {
+    members[at].total == before.total + news.sum(event => points_for(before.seat, event))
+      and members[at] == Member { ..before, total: members[at].total }
   }
+
+  for edit member in members {
+    member.total += news.sum(event => points_for(member.seat, event))
+  }
+}
+
+fn points_for(seat: Seat?, event: Event) -> Int {
+  if event is :named(scorer, _, _, points) and seat == scorer { points } else { 0 }
+}
+
+fn prompts(members: [Member], sitting: Sitting) -> List<Message> {
+  members.map(member => Message {
+    to: member.client,
+    text: narration.prompt(sitting.game, member.seat, sitting.names),
+  })
 }
 
 fn Room.closing_words(self) -> Text {
@@ -177,16 +204,17 @@ fn ranked(members: [Member]) -> List<Member> {
 fn Room.look(self, client: ClientId) -> Text {
   sitting = @latest else return @roll_call()
   seat = @members[@position_of(client)].seat
-  var lines: List<Text> = [@roll_call()]
-  for event in sitting.game.events { lines.push(narration.event(event, sitting.names)) }
-  lines.push(
-    if @is_playing() {
-      narration.situation(sitting.game, seat, sitting.names)
-    } else {
-      @closing_words()
-    }
-  )
-  lines.join("\n")
+  ending = if @is_playing() {
+    narration.situation(sitting.game, seat, sitting.names)
+  } else {
+    @closing_words()
+  }
+
+  "{@roll_call()}\n{recap(sitting.game.events, sitting.names)}{ending}"
+}
+
+fn recap(events: [Event], names: [Text]) -> Text {
+  events.map(event => "{narration.event(event, names)}\n").join("")
 }
 
 fn Room.walk_through(self, step: Int?) -> Text fails Refusal {
@@ -223,6 +251,8 @@ fn Room.roll_call(self) -> Text {
 
 fn Room.tell(edit self, client: ClientId, text: Str) { @unsent.push(Message { to: client, text }) }
 
-fn Room.tell_everyone(edit self, text: Str) {
-  for member in @members { @unsent.push(Message { to: member.client, text }) }
+fn Room.tell_everyone(edit self, text: Str) { @unsent.append(to_everyone(@members, text)) }
+
+fn to_everyone(members: [Member], text: Str) -> List<Message> {
+  members.map(member => Message { to: member.client, text })
 }

@@ -1,5 +1,5 @@
 import ./dice
-import ./marks { Arrangement }
+import ./marks { Color }
 
 const move_time = 1m
 const people: List<Name> = ["Ann", "Bo", "Cy", "Di", "Ed", "Flo", "Gus"]
@@ -21,6 +21,7 @@ fn room_of(players: Int) -> Room {
 
 // Returns all that's sent because of the move, including a refusal.
 fn Room.make(edit self, move: Move) -> List<Message> {
+  now = Clock.monotonic()
   match move {
     :take_turn(number, color) => for member in copy @members {
       if member.seat is some(seat) {
@@ -42,10 +43,10 @@ fn Room.make(edit self, move: Move) -> List<Message> {
         @tell(ClientId(someone), refusal.reason)
       }
     }
-    :time_out => @time_out_if_overdue(Clock.monotonic() + move_time)
+    :time_out => @time_out_if_overdue(now + move_time)
   }
 
-  @take_messages()
+  @take_messages(now)
 }
 
 fn Room.has(self, someone: Someone) -> Bool {

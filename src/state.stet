@@ -94,7 +94,7 @@ fn State.time_out(edit self, edit tx: Tx, room_name: Name, now: MonotonicTime) {
 }
 
 fn State.deliver(edit self, edit tx: Tx, room_name: Name) {
-  messages = @rooms.at_to_edit(room_name).take_messages()
+  messages = @rooms.at_to_edit(room_name).take_messages(Clock.monotonic())
   for message in messages { @tell(edit tx, message.to, message.text) }
 }
 

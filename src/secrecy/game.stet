@@ -1,9 +1,11 @@
-// Proves that no move gives a mark away. Twins are games that differ only in one mark, and they
-// stay twins for as long as both sets of marks fit what's been heard. Nothing calls this code.
+// Proves that no move gives a mark away. Twins are games that differ in nothing but their marks,
+// and they stay twins for as long as both sets of marks fit what's been heard. Nothing calls this
+// code.
 part of game
 
-pub spec fn Game.is_twin_of(self, other: Game, hidden: Seat) -> Bool {
-  @island.is_twin_of(other.island, hidden) and identical(self, Game { ..other, island: @island })
+pub spec fn Game.is_twin_of(self, other: Game) -> Bool {
+  @island.knowledge.history == other.island.knowledge.history
+    and identical(self, Game { ..other, island: @island })
 }
 
 // Do the other game's marks fit all that's been heard in this one?
@@ -34,28 +36,21 @@ pub fn outcome_of(take game: Game, change: Change) -> Outcome? {
 }
 
 // A refusal is the same word for word, and only what's heard in public can part the twins.
-pub spec fn Outcome.matches(self, other: Outcome, hidden: Seat) -> Bool {
-  @refusal == other.refusal
-    and if @game.might_be(other.game) { @game.is_twin_of(other.game, hidden) }
+pub spec fn Outcome.matches(self, other: Outcome) -> Bool {
+  @refusal == other.refusal and if @game.might_be(other.game) { @game.is_twin_of(other.game) }
 }
 
-pub proof fn same_deal(
-  truth: Arrangement,
-  other: Arrangement,
-  hidden: Seat,
-  opener: Seat,
-  seed: u64,
-) {
-  require look_alike(truth, other, hidden)
+pub proof fn begin_as_twins(truth: Arrangement, other: Arrangement, opener: Seat, seed: u64) {
+  require truth.size == other.size
   claim if Game(truth, opener, seed) returns game and Game(other, opener, seed) returns twin {
-    game.is_twin_of(twin, hidden)
+    game.is_twin_of(twin)
   }
 }
 
-pub proof fn keeps_secret(game: Game, twin: Game, hidden: Seat, change: Change) {
-  require game.is_twin_of(twin, hidden)
+pub proof fn keeps_secret(game: Game, twin: Game, change: Change) {
+  require game.is_twin_of(twin)
   claim if outcome_of(game, change) is some(outcome) and outcome_of(twin, change) is some(other) {
-    outcome.matches(other, hidden)
+    outcome.matches(other)
   }
 
   next = outcome_of(game, change)?.game else return
@@ -63,16 +58,12 @@ pub proof fn keeps_secret(game: Game, twin: Game, hidden: Seat, change: Change) 
   same_cards_to_deal(next.island.knowledge, next_twin.island.knowledge)
   prove game.phase() == twin.phase()
   match change {
-    :play(seat, number) => play_keeps_secret(game, twin, hidden, seat, number)
-    :time_out if game.phase() is :speaking(seat) => play_keeps_secret(game, twin, hidden, seat, 1)
+    :play(seat, number) => play_keeps_secret(game, twin, seat, number)
+    :time_out if game.phase() is :speaking(seat) => play_keeps_secret(game, twin, seat, 1)
     :time_out if game.phase() is :naming and next.might_be(next_twin) => {
       prove next.standings == next_twin.standings
       prove next.events.size == next_twin.events.size
-      prove every player in 0..game.standings.size {
-        next.standings[player] is :wondering
-          or game.island.true_marks()[player] == twin.island.true_marks()[player]
-      }
-
+      shown_marks_fit(next, next_twin)
       prove every at in game.events.size..next.events.size {
         next.events[at] is :named(seat, none, _, 0)
           and next_twin.events[at] is :named(same, none, _, 0)
@@ -90,11 +81,11 @@ pub proof fn keeps_secret(game: Game, twin: Game, hidden: Seat, change: Change) 
   }
 }
 
-proof fn play_keeps_secret(game: Game, twin: Game, hidden: Seat, seat: Seat, number: Int) {
-  require game.is_twin_of(twin, hidden)
+proof fn play_keeps_secret(game: Game, twin: Game, seat: Seat, number: Int) {
+  require game.is_twin_of(twin)
   claim if outcome_of(game, :play(seat, number)) is some(outcome)
       and outcome_of(twin, :play(seat, number)) is some(other) {
-    outcome.matches(other, hidden)
+    outcome.matches(other)
   }
 
   outcome = outcome_of(game, :play(seat, number)) else return
@@ -125,15 +116,30 @@ proof fn play_keeps_secret(game: Game, twin: Game, hidden: Seat, seat: Seat, num
   prove next.events[heard + 1] == next_twin.events[heard + 1]
   prove next.standings == next_twin.standings
 
-  // A mark is only shown once its wearer is certain, and then it's the same in both.
+  // So is each mark that's shown.
+  shown_marks_fit(next, next_twin)
   prove next.events.size == next_twin.events.size
-  prove every player in 0..players {
-    next.standings[player] is :wondering or truth[player] == other[player]
-  }
-
   prove next.events == next_twin.events
   prove history == next_twin.island.knowledge.history
   same_cards_to_deal(next.island.knowledge, next_twin.island.knowledge)
+}
+
+proof fn shown_marks_fit(game: Game, other: Game) {
+  require game.might_be(other)
+  claim every event in game.events {
+    if event is :named(seat, _, color, _) { other.island.true_marks().get(seat) == color }
+  }
+
+  prove every at, event in game.events {
+    if event is :named(seat, _, color, _) { other.island.true_marks().get(seat) == color }
+  } by {
+    fits_earlier(
+      game.standings.size,
+      game.island.knowledge.history,
+      other.island.true_marks(),
+      at + 1,
+    )
+  }
 }
 
 proof fn same_cards_to_deal(known: Knowledge, other: Knowledge) {

@@ -1,0 +1,197 @@
+// Proves that nothing a room sends gives a mark away. It puts the same request to two rooms that
+// differ only in their marks, and compares what each sends. Nothing calls this code.
+part of room
+
+// All that can happen in a room. Add a case for each new way in.
+pub type Request = join(ClientId, Name) | leave(ClientId) | act(ClientId, Action) | time_out
+
+// Whatever marks a game begins with, the rooms are twins, and tell nobody more than they can see.
+pub fn opening_keeps_secret(
+  take room: Room,
+  truth: Arrangement,
+  other_truth: Arrangement,
+  seed: u64,
+  now: MonotonicTime,
+) -> ProofOnly<Bool> fails nothing {
+  claim result
+
+  if truth.size != other_truth.size { return proof_only(true) }
+  var twin = copy room
+  room.begin(truth, seed)
+  twin.begin(other_truth, seed)
+  proof game.begin_as_twins(truth, other_truth, (old room.games_begun) % truth.size, seed)
+  prove room.is_twin_of(twin)
+  proof views_keep_secret(room.members, room.sitting(), twin.sitting())
+  prove room.tells_no_more(twin, room.unsent, twin.unsent)
+  prove room.is_playing()
+  proof report_keeps_secret(room, twin, now)
+  sent = room.take_messages(now)
+  twin_sent = twin.take_messages(now)
+  proof_only(room.is_twin_of(twin) and room.tells_no_more(twin, sent, twin_sent))
+}
+
+// Twins refuse a request in the same words. As long as the game goes on, and both sets of marks fit
+// what's been heard, they also stay twins, and tell nobody more than they can see.
+pub fn request_keeps_secret(
+  edit room: Room,
+  edit twin: Room,
+  request: Request,
+  now: MonotonicTime,
+) -> ProofOnly<Bool> fails nothing {
+  proved require room.is_twin_of(twin),
+    room.is_playing(),
+    room.unsent.is_empty(),
+    twin.unsent.is_empty()
+  claim result
+
+  spec before = room.sitting()
+  spec twin_before = twin.sitting()
+  prove before.game.phase() == twin_before.game.phase()
+  proof game.keeps_secret(before.game, twin_before.game, room.change_for(request) else :time_out)
+  proof narration.keeps_secret(
+    before.game,
+    twin_before.game,
+    room.seat_behind(request),
+    before.names,
+  )
+  refusal = room.handle(request, now)
+  twin_refusal = twin.handle(request, now)
+  prove refusal == twin_refusal
+  spec is_hidden = room.is_playing() and room.sitting().game.might_be(twin.sitting().game)
+  prove if is_hidden { room.is_twin_of(twin) }
+  prove if is_hidden { room.tells_no_more(twin, room.unsent, twin.unsent) }
+  proof report_keeps_secret(room, twin, now)
+  sent = room.take_messages(now)
+  twin_sent = twin.take_messages(now)
+  proof_only(
+    refusal == twin_refusal
+      and if room.is_playing() and room.sitting().game.might_be(twin.sitting().game) {
+        room.is_twin_of(twin) and room.tells_no_more(twin, sent, twin_sent)
+      }
+  )
+}
+
+// Are these rooms the same in every way, but for the marks and what's waiting to be sent?
+spec fn Room.is_twin_of(self, other: Room) -> Bool {
+  @latest is some(sitting)
+    and other.latest is some(twin)
+    and sitting.game.is_twin_of(twin.game)
+    and identical(sitting, Sitting { ..twin, game: sitting.game })
+    and identical(self, Room { ..other, latest: @latest, unsent: @unsent })
+}
+
+// Do both rooms write to the same clients in the same order, and in the same words to everyone who
+// can't see that the marks differ?
+spec fn Room.tells_no_more(self, twin: Room, sent: [Message], twin_sent: [Message]) -> Bool {
+  sent.size == twin_sent.size and every at, message in sent {
+    message.to == twin_sent[at].to
+      and (message.text == twin_sent[at].text or @shows_a_difference(twin, message.to))
+  }
+}
+
+spec fn Room.shows_a_difference(self, twin: Room, client: ClientId) -> Bool {
+  @latest is some(sitting) and twin.latest is some(other) and any member in @members {
+    member.client == client and not narration.looks_the_same(sitting.game, other.game, member.seat)
+  }
+}
+
+fn Room.handle(edit self, request: Request, now: MonotonicTime) -> Refusal? {
+  {
+    match request {
+      :join(client, name) => @join(client, name)
+      :leave(client) => @leave(client)
+      :act(client, action) => @act(client, action)
+      :time_out => @time_out_if_overdue(now)
+    }
+  } catch refusal {
+    return refusal
+  }
+
+  none
+}
+
+// The rest only guides the proofs.
+
+fn Room.change_for(self, request: Request) -> game.Change? {
+  match request {
+    :leave(_) => :leave(try @seat_behind(request))
+    :act(_, :play(number)) => :play(try @seat_behind(request), number)
+    :act(_, :name(color)) => :name(try @seat_behind(request), color)
+    else => none
+  }
+}
+
+fn Room.seat_behind(self, request: Request) -> Seat? {
+  match request {
+    :leave(client) | :act(client, _) =>
+      @members[try @members.find_where(member => member.client == client)].seat
+    :join(_, _) | :time_out => none
+  }
+}
+
+fn reported(take room: Room, now: MonotonicTime) -> Room? {
+  room.report(now)
+  room
+}
+
+proof fn report_keeps_secret(room: Room, twin: Room, now: MonotonicTime) {
+  spec are_alike = room.is_twin_of(twin)
+    and room.tells_no_more(twin, room.unsent, twin.unsent)
+    and room.is_playing()
+  claim if are_alike and reported(room, now) is some(next) and reported(twin, now) is some(other) {
+    next.is_twin_of(other) and next.tells_no_more(other, next.unsent, other.unsent)
+  }
+
+  if not are_alike { return }
+  next = reported(room, now) else return
+  other = reported(twin, now) else return
+  prove room.sitting().game.phase() == twin.sitting().game.phase()
+  prove next.members == other.members
+  prove next.is_twin_of(other)
+  prove next.members.size == room.members.size and every at, member in next.members {
+    member.client == room.members[at].client and member.seat == room.members[at].seat
+  }
+
+  prove next.unsent.size == other.unsent.size
+  prompts_keep_secret(next.members, next.sitting(), other.sitting())
+}
+
+proof fn prompts_keep_secret(members: [Member], sitting: Sitting, twin: Sitting) {
+  require sitting.game.is_twin_of(twin.game), sitting.names == twin.names
+  claim if prompts(members, sitting) returns sent and prompts(members, twin) returns other {
+    every at, member in members {
+      if narration.looks_the_same(sitting.game, twin.game, member.seat) { sent[at] == other[at] }
+    }
+  }
+
+  prove every member in members {
+    if narration.looks_the_same(sitting.game, twin.game, member.seat)
+        and narration.prompt(sitting.game, member.seat, sitting.names) returns text
+        and narration.prompt(twin.game, member.seat, sitting.names) returns other {
+      text == other
+    }
+  } by {
+    narration.keeps_secret(sitting.game, twin.game, member.seat, sitting.names)
+  }
+}
+
+proof fn views_keep_secret(members: [Member], sitting: Sitting, twin: Sitting) {
+  require sitting.game.is_twin_of(twin.game), sitting.names == twin.names
+  claim if views(members, sitting) returns sent and views(members, twin) returns other {
+    every seat in 0..members.size {
+      if narration.looks_the_same(sitting.game, twin.game, Seat.of(seat)) {
+        sent[seat] == other[seat]
+      }
+    }
+  }
+
+  prove every seat: Seat {
+    if narration.looks_the_same(sitting.game, twin.game, seat)
+        and narration.view(sitting.game, seat, sitting.names) returns text
+        and narration.view(twin.game, seat, sitting.names) returns other {
+      text == other
+    }
+  } by {
+    narration.keeps_secret(sitting.game, twin.game, seat, sitting.names)
+  }
+}
