@@ -8,12 +8,13 @@ import ./narration { who }
 const examples_shown = 4
 const arrangements_per_line = 10
 
-data Step { evidence: Evidence, before: Knowledge, ruled_out: List<Arrangement> }
+// `at` is the position of the evidence in the history.
+data Step { at: Size, evidence: Evidence, before: Knowledge, ruled_out: List<Arrangement> }
 
 fn replay(players: PlayerCount, history: [Evidence]) -> List<Step> {
   // Each step lists exactly the arrangements that fitted before it and don't fit after it.
   claim result.size == history.size
-  claim every at, step in result { is_step(step, players, history, at) }
+  claim every at, step in result { step.at == at and is_step(step, players, history, at) }
 
   var known = Knowledge(players), steps = List<Step>()
   for at, evidence in history {
@@ -22,7 +23,7 @@ fn replay(players: PlayerCount, history: [Evidence]) -> List<Step> {
     before = copy known
     known.learn(evidence)
     ruled_out = before.possible.keys().filter(arrangement => not known.possible.has(arrangement))
-    step = Step { evidence, before, ruled_out }
+    step = Step { at, evidence, before, ruled_out }
     prove known.history == history[..at + 1]
     prove every arrangement: Arrangement {
       step.ruled_out.has(arrangement)
@@ -46,36 +47,91 @@ spec fn is_step(step: Step, players: Int, history: [Evidence], at: Int) -> Bool 
 // Every statement and announcement is a step, and so is the showing of a mark if that ruled
 // anything out.
 fn steps_of(game: Game) -> List<Step> {
+  spec players = game.island.knowledge.players
+  spec history = game.island.knowledge.history
+
+  // These are steps of the replay, in order, and none comes twice.
+  claim every step in result { is_step(step, players, history, step.at) }
+  claim every later in 0..result.size {
+    every earlier in 0..later { result[earlier].at < result[later].at }
+  }
+
+  // No statement or announcement is left out.
+  claim every at, evidence in history {
+    evidence is :shown(_, _) or any step in result { step.at == at }
+  }
+
+  // Each arrangement that was ruled out is accounted for.
+  claim every arrangement: Arrangement {
+    if arrangement.size == players and not fits(players, history, arrangement) {
+      any step in result { step.ruled_out.has(arrangement) }
+    }
+  }
+
   known = game.island.knowledge
-  replay(known.players, known.history)
-    .filter(step => step.evidence is not :shown(_, _) or not step.ruled_out.is_empty())
+  replayed = replay(known.players, known.history)
+  steps =
+    replayed.filter(step => step.evidence is not :shown(_, _) or not step.ruled_out.is_empty())
+  prove every arrangement: Arrangement {
+    if arrangement.size == players and not fits(players, history, arrangement) {
+      any step in steps { step.ruled_out.has(arrangement) }
+    }
+  } by {
+    spec at = ruled_out_at(players, history, arrangement)
+    prove replayed[at].ruled_out.has(arrangement)
+  }
+
+  steps
+}
+
+// The position in the history of the evidence that ruled this arrangement out.
+spec fn ruled_out_at(players: Int, history: [Evidence], arrangement: Arrangement) -> Int {
+  claim if arrangement.size == players and not fits(players, history, arrangement) {
+    0 <= result < history.size
+      and fits(players, history[..result], arrangement)
+      and not fits(players, history[..result + 1], arrangement)
+  }
+
+  if history.size == 0 { return 0 }
+  earlier = history[..history.size - 1]
+  if fits(players, earlier, arrangement) {
+    earlier.size
+  } else {
+    ruled_out_at(players, earlier, arrangement)
+  }
 }
 
 // `names` has the name of the player at each seat.
-pub fn whole(game: Game, names: [Text]) -> Text {
-  truth = game.reveal()
-  worn = List.filled_by(names.size, seat => "{names[seat]} {truth[seat].name}")
-  var lines: List<Text> = [
-    "=== Walkthrough ===",
-    "The marks were: {worn.join(", ")}. In short, {letters(truth)}.",
-  ]
+pub fn whole(game: Game, names: [Text]) -> Text { paragraphs(game, names).join("\n\n") }
 
-  for index, step in steps_of(game) {
-    lines.push("\n{index + 1}. {step.heading(names)}")
-    for (reason, arrangements) in step.reasons(names) {
-      more = if arrangements.size > examples_shown {
-        " and {arrangements.size - examples_shown} more"
-      } else {
-        ""
-      }
-
-      lines.push("   {reason} in {list(arrangements.first_items(examples_shown))}{more}.")
-    }
-
-    for seat in 0..names.size { lines.append(step.lessons(truth, seat, names)) }
+fn paragraphs(game: Game, names: [Text]) -> List<Text> {
+  // Between the first paragraph and the last, every step is printed, under its own number.
+  claim result.size == steps_of(game).size + 2
+  claim every number in 1..=steps_of(game).size {
+    result[number] == "{number}. {steps_of(game)[number - 1].summary(game.reveal(), names)}"
   }
 
-  lines.push("\nType `walkthrough NUMBER` for all that a step ruled out.")
+  truth = game.reveal()
+  steps = steps_of(game)
+  worn = List.filled_by(names.size, seat => "{names[seat]} {truth[seat].name}")
+  opening = "=== Walkthrough ===\nThe marks were: {worn.join(", ")}. In short, {letters(truth)}."
+  summaries = List.filled_by(steps.size, at => "{at + 1}. {steps[at].summary(truth, names)}")
+  [opening] + summaries + ["Type `walkthrough NUMBER` for all that a step ruled out."]
+}
+
+fn Step.summary(self, truth: Arrangement, names: [Text]) -> Text {
+  var lines: List<Text> = [@heading(names)]
+  for (reason, arrangements) in @reasons(names) {
+    more = if arrangements.size > examples_shown {
+      " and {arrangements.size - examples_shown} more"
+    } else {
+      ""
+    }
+
+    lines.push("   {reason} in {list(arrangements.first_items(examples_shown))}{more}.")
+  }
+
+  for seat in 0..names.size { lines.append(@lessons(truth, seat, names)) }
   lines.join("\n")
 }
 

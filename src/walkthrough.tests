@@ -57,3 +57,28 @@ test "the steps list each false arrangement once, and lead each player to their 
 
   expect listed.sorted() == marks.all_arrangements(truth.size).map(letters).sorted()
 }
+
+test "the printed steps count down from every arrangement to the true one, and explain each drop" (
+  truth: Truth,
+  seed: u64,
+) {
+  game = finished_game(truth, seed)
+  var left = 3.pow(truth.size), number = 0
+  for paragraph in whole(game, names[..truth.size]).split_text("\n\n") {
+    if not paragraph.contains("Arrangements: ") { continue }
+    number += 1
+    var explained = 0
+    for line in paragraph.lines() {
+      if line.cut_text(" in ").1 is some(examples) {
+        (listed, more) = examples.trim_suffix(".").trim_suffix(" more").cut_text(" and ")
+        explained += listed.words().count() + (more?.to_int() else 0)
+      }
+    }
+
+    expect paragraph.starts_with("{number}. ")
+    expect paragraph.contains("Arrangements: {left} -> {left - explained}.")
+    left -= explained
+  }
+
+  expect left == 1
+}
