@@ -51,6 +51,15 @@ pub fn Card.sides_open_to(self, view: View) -> List<Statement> {
 }
 
 pub fn deck(players: PlayerCount) -> List<Card> {
+  // While anything is unknown, there's a card that rules something out.
+  claim every one: Arrangement {
+    every other: Arrangement {
+      if one.size == players and other.size == players and one != other {
+        any card in result { card.tells_apart(one, other) }
+      }
+    }
+  }
+
   var cards: List<Card> = [:all_worn]
   for color in Color.all {
     // Higher counts are nearly always false, so they'd make dull cards.
@@ -72,7 +81,51 @@ pub fn deck(players: PlayerCount) -> List<Card> {
     }
   }
 
+  prove has_every_pair(cards, players)
+  prove every one: Arrangement {
+    every other: Arrangement {
+      if one.size == players and other.size == players and one != other {
+        any card in cards { card.tells_apart(one, other) }
+      }
+    }
+  } by {
+    pairs_are_enough(cards, one, other)
+  }
+
   cards
+}
+
+pub spec fn Card.tells_apart(self, one: Arrangement, other: Arrangement) -> Bool {
+  @front_is_true(one) != @front_is_true(other)
+}
+
+spec fn has_every_pair(cards: [Card], players: Int) -> Bool {
+  every first: Seat {
+    every second: Seat {
+      every color: Color {
+        if first < second < players { cards.has(:either(first, second, color)) }
+      }
+    }
+  }
+}
+
+// Among a seat where the marks differ and two others, some pair has a color in just one of them.
+proof fn pairs_are_enough(cards: [Card], one: Arrangement, other: Arrangement) {
+  require marks.min_players <= one.size <= marks.max_players, other.size == one.size, one != other
+  require has_every_pair(cards, one.size)
+  claim any card in cards { card.tells_apart(one, other) }
+
+  seat = range_list(0, one.size).find_where(at => one[at] != other[at]) else return
+  (left, right) = if seat == 0 { (1, 2) } else if seat == 1 { (0, 2) } else { (0, 1) }
+  tried: List<Card> = [
+    :either(min(seat, left), max(seat, left), one[seat]),
+    :either(min(seat, left), max(seat, left), other[seat]),
+    :either(min(seat, right), max(seat, right), one[seat]),
+    :either(min(seat, right), max(seat, right), other[seat]),
+    :either(left, right, one[seat]),
+  ]
+  prove every card in tried { cards.has(card) }
+  prove any card in tried { card.tells_apart(one, other) }
 }
 
 // `names` has the name of the player at each seat.

@@ -1,5 +1,5 @@
 // One game: whose turn it is, what's in each hand, and who has scored.
-part secrecy/game
+part ending, secrecy/game
 
 import random
 import ./cards { Card, Statement }
@@ -85,6 +85,10 @@ pub type Game {
         before is not :finished(_) or @standings.get(seat) == before
       }
   }
+  // No move brings back an arrangement that was ruled out.
+  claim every method {
+    @island.knowledge.possible.size <= old @island.knowledge.possible.size
+  }
   // Only naming a color wins points.
   claim every method except [name, settle] {
     every seat, standing in @standings {
@@ -112,7 +116,7 @@ spec fn reports(event: Event, evidence: Evidence, players: Int) -> Bool {
 
 // The seed decides the cards, so it mustn't have had any part in choosing the marks.
 pub fn Game.new(truth: Arrangement, opener: Seat, seed: u64) -> Game {
-  claim result.island.true_marks() == truth and result.events.is_empty()
+  claim result.island.true_marks() == truth and result.events.is_empty() and result.is_dealt()
   claim every standing in result.standings { standing is :wondering }
 
   var game = Game {
@@ -236,6 +240,15 @@ pub fn Game.play(edit self, seat: Seat, number: Int) fails Refusal {
     )
   }
 
+  // The card rules something out if it can, and if just one arrangement was left, all are called.
+  claim if succeeds and before.island.knowledge.is_open(before.hands[seat][number - 1]) {
+    @island.knowledge.possible.size < before.island.knowledge.possible.size
+  }
+
+  claim if succeeds and is_solved(before.island.knowledge) { not @standings.has(:wondering) }
+
+  claim if succeeds { @is_dealt() }
+
   // The turn passes on, and the card is replaced with the help of nothing but what's public.
   claim if succeeds {
     @next_seat == (seat + 1) % @standings.size
@@ -259,11 +272,23 @@ pub fn Game.play(edit self, seat: Seat, number: Int) fails Refusal {
   }
 
   statement = @island.read_out(seat, @hands[seat].remove(number - 1))
+  prove if is_solved(before.island.knowledge) { is_solved(@island.knowledge) }
   @rounds += 1
   @next_seat = (seat + 1) % @standings.size
   @events.push(:said(@rounds, seat, statement))
   @call_the_certain()
+  prove every player in 0..@standings.size {
+    (@standings[player] is :called(_))
+      == (@events[heard + 1] is :announced(newly_certain, _) and newly_certain.has(player))
+  }
+
+  prove @events[heard + 1] is :announced(newly_certain, _)
+    and called_among(@standings, @has_left, @standings.size)
+      == range_list(0, @standings.size)
+        .filter(player => newly_certain.has(player) and before.has_left[player])
   @forfeit(@has_left)
+  prove identical(@hands, before.hands.with_item_at(seat, before.hands[seat].without(number - 1)))
+  prove identical(@shuffler, before.shuffler)
   @deal()
 }
 
@@ -281,6 +306,10 @@ spec fn is_bell(event: Event, before: Game, history: [Evidence]) -> Bool {
 }
 
 fn Game.call_the_certain(edit self) {
+  claim if is_solved((old @island).knowledge) {
+    every standing in @standings { standing is not :wondering }
+  }
+
   spec heard = old @events.size
   claim @events.size == heard + 1 and (old @events).is_prefix_of(@events)
   claim is_bell(@events[heard], old self, (old @island).knowledge.history)
@@ -368,24 +397,26 @@ fn Game.forfeit(edit self, is_out: [Bool]) {
   require is_out.size == @standings.size
 
   claim (old @island).knowledge.history.is_prefix_of(@island.knowledge.history)
-  claim are_forfeits(
-    @events[old @events.size..],
-    range_list(0, is_out.size)
-      .filter(seat => (old @standings)[seat] is :called(_) and is_out[seat]),
-  )
+  claim are_forfeits(@events[old @events.size..], called_among(old @standings, is_out, is_out.size))
   claim every seat, before in old @standings {
     @standings[seat] == if before is :called(_) and is_out[seat] { :finished(0) } else { before }
   }
 
   for seat in 0..@standings.size {
     invariant old @events.size <= @events.size
-    invariant are_forfeits(
-      @events[old @events.size..],
-      range_list(0, seat).filter(done => (old @standings)[done] is :called(_) and is_out[done]),
-    )
+    invariant every later in seat..@standings.size { @standings[later] == (old @standings)[later] }
+    invariant are_forfeits(@events[old @events.size..], called_among(old @standings, is_out, seat))
 
+    prove called_among(old @standings, is_out, seat + 1)
+      == called_among(old @standings, is_out, seat)
+        + if @standings[seat] is :called(_) and is_out[seat] { [seat] } else { [] }
     if @standings[seat] is :called(stake) and is_out[seat] { @settle(seat, stake, none) }
   }
+}
+
+spec fn called_among(standings: [Standing], is_out: [Bool], seats: Int) -> [Int] {
+  range_list(0, seats)
+    .filter(seat => standings.get(seat) is some(:called(_)) and is_out.get(seat) == true)
 }
 
 // Do these events end the tries of just these players, in order, with no color named?
@@ -408,10 +439,19 @@ fn Game.settle(edit self, seat: Seat, stake: Int, guess: Color?) {
 // Fills each hand with cards that would rule something out, in place of any that no longer would.
 // Only public knowledge goes into this, or a hand would be private evidence.
 fn Game.deal(edit self) {
+  claim @is_dealt()
+  claim identical(
+    (@hands, @shuffler),
+    refilled(old @hands, old @shuffler, cards_to_deal(@island.knowledge)),
+  )
+
   (@hands, @shuffler) = refilled(@hands, @shuffler, cards_to_deal(@island.knowledge))
 }
 
 fn cards_to_deal(known: Knowledge) -> List<Card> {
+  claim if not known.possible.is_empty() { not result.is_empty() }
+  claim every card in result { is_worth_playing(card, known) }
+
   deck = cards.deck(known.players)
   open = deck.filter(card => known.is_open(card))
 
@@ -424,6 +464,12 @@ fn refilled(
   take shuffler: random.Rng,
   choices: [Card],
 ) -> (List<List<Card>>, random.Rng) {
+  claim result.0.size == old hands.size
+  claim every hand in result.0 { choices.is_empty() or not hand.is_empty() }
+  claim every hand in result.0 {
+    every card in hand { choices.has(card) }
+  }
+
   for edit hand in hands {
     hand.retain(card => choices.has(card))
     hand.append(shuffler.sample(choices.filter(card => not hand.has(card)), hand_size - hand.size))

@@ -23,6 +23,11 @@ pub fn Island.view_from(self, seat: Seat) -> View { marks.view_from(@truth, seat
 pub fn Island.read_out(edit self, speaker: Seat, card: Card) -> Statement {
   claim result.card == card and result.is_true_of(@truth)
   claim @knowledge.history == (old self).knowledge.history + [:said(speaker, result)]
+  claim @knowledge.possible.size <= old @knowledge.possible.size
+  claim if (old @knowledge).is_open(card) {
+    @knowledge.possible.size < old @knowledge.possible.size
+  }
+
   claim @truth == old @truth
 
   statement = card.true_side(@truth)

@@ -64,6 +64,10 @@ pub fn Knowledge.new(players: PlayerCount) -> Knowledge {
 
 // Would this card rule something out, whichever side is true?
 pub fn Knowledge.is_open(self, card: Card) -> Bool {
+  claim result == any one in @possible {
+    any other in @possible { card.tells_apart(one, other) }
+  }
+
   @possible.any(arrangement => card.front_is_true(arrangement))
     and not @possible.all(arrangement => card.front_is_true(arrangement))
 }
@@ -115,6 +119,10 @@ fn Knowledge.agrees(self, evidence: Evidence, arrangement: Arrangement) -> Bool 
 
 pub fn Knowledge.learn(edit self, evidence: Evidence) {
   claim @players == old @players and @history == old @history + [evidence]
+  claim @possible.size <= old @possible.size
+  claim if any arrangement in old @possible { not @possible.has(arrangement) } {
+    @possible.size < old @possible.size
+  }
 
   // Nothing is removed until every arrangement has been judged.
   remaining = @possible.filter(arrangement => @agrees(evidence, arrangement))

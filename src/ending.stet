@@ -1,0 +1,55 @@
+// Proves that every game ends. `Change` and `outcome_of` are in secrecy/game.stet.
+part of game
+
+// A game begins with its hands dealt. Every change keeps them so, and leaves the game no further
+// from its end. Each card that's played, and each time that runs out, brings it nearer.
+pub proof fn nears_its_end(game: Game, change: Change) {
+  require game.is_dealt()
+  claim if outcome_of(game, change) is some(outcome) {
+    outcome.game.is_dealt() and outcome.game.distance() <= game.distance()
+  }
+
+  claim if outcome_of(game, change) is some(outcome)
+      and outcome.refusal is none
+      and game.phase() is not :over
+      and change is :play(_, _) | :time_out {
+    outcome.game.distance() < game.distance()
+  }
+
+  next = outcome_of(game, change)?.game else return
+  prove next.is_dealt() by { cases change }
+  prove next.island.knowledge.possible.size <= game.island.knowledge.possible.size
+  if game.phase() is :speaking(seat) {
+    prove game.standings[seat] is :wondering
+    prove game.distance() == 2 * game.island.knowledge.possible.size + 2
+  }
+}
+
+// Would this card rule something out, unless a single arrangement is left?
+spec fn is_worth_playing(card: Card, known: Knowledge) -> Bool {
+  known.is_open(card) or is_solved(known)
+}
+
+spec fn is_solved(known: Knowledge) -> Bool {
+  every one in known.possible {
+    every other in known.possible { one == other }
+  }
+}
+
+// Does everyone have a card to play, and none that's a waste of a turn?
+spec fn Game.is_dealt(self) -> Bool {
+  every hand in @hands {
+    not hand.is_empty() and every card in hand { is_worth_playing(card, @island.knowledge) }
+  }
+}
+
+// There can't be more cards played and times run out than this, before the game is over.
+spec fn Game.distance(self) -> Int {
+  claim result >= 0
+
+  is_anyone_wondering = any standing in @standings { standing is :wondering }
+  is_anyone_called = any standing in @standings { standing is :called(_) }
+  2 * @island.knowledge.possible.size
+    + (if is_anyone_wondering { 2 } else { 0 })
+    + (if is_anyone_called { 1 } else { 0 })
+}
