@@ -121,3 +121,71 @@ test "nothing that a player or a watcher is sent gives a mark away" (
     }
   }
 }
+
+// The lines that this client is sent about what happens in the game.
+fn news_for(client: ClientId, messages: [Message]) -> List<Text> {
+  messages
+    .filter(message => message.to == client)
+    .map(message => message.text)
+    .filter(
+      text => text.starts_with("\nRound ")
+        or text.starts_with("The bell rings.")
+        or text.words().get(1) == "names"
+    )
+}
+
+test "whoever comes and goes, all hear each event once, and a total is what its owner was heard to score" (
+  truth: Truth,
+  seed: u64,
+  moves: Moves,
+) {
+  var room = room_of(truth.size), totals = List.filled(people.size, 0)
+  _ = room.start_with(truth, seed)
+
+  // These turns try each color, and go on into further games.
+  turns = List.filled_by(24, at => if at % 4 == 3 {
+    Move.act(1, :start)
+  } else {
+    :take_turn(1, Color.all[at % 4])
+  })
+
+  for move in moves + turns {
+    games = room.games_begun
+    heard = room.sitting().game.events.size
+    sent = room.make(move)
+    if move is :come_or_go(someone) { totals[someone] = 0 }
+
+    sitting = room.sitting()
+    events = sitting.game.events[if room.games_begun == games { heard } else { 0 }..]
+    news = events.map(event => narration.event(event, sitting.names))
+    for member in room.members {
+      expect news_for(member.client, sent) == news
+      for line in news {
+        if line.starts_with("{member.name} names ") and line.cut_text("scores ").1 is some(won) {
+          totals[Int(member.client)] += won.first_bytes(1).to_int() else panic("no points")
+        }
+      }
+
+      expect member.total == totals[Int(member.client)]
+    }
+  }
+}
+
+test "someone who is watching is shown no marks and no cards, and is never asked to move" {
+  var room = room_of(3), sent = List<Message>()
+  _ = room.start_with([:red, :green, :blue], u64(each(0..4)))
+  _ = room.make(:come_or_go(3))
+  while room.is_playing() {
+    sent.append(room.make(:act(3, :look)))
+    sent.append(room.make(:take_turn(1, :red)))
+  }
+
+  for message in sent {
+    if message.to != ClientId(3) { continue }
+    expect ["You see", "Your cards", "Your turn", "You're called"].all(
+      words => not message.text.contains(words)
+    )
+  }
+
+  expect news_for(ClientId(3), sent).size == room.sitting().game.events.size
+}
