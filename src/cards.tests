@@ -30,6 +30,13 @@ test "a color may be missing" {
   expect Card.at_least(1, :blue).true_side(arrangement).words(names) == "None of us is blue."
 }
 
+test "a count that's passed is still met, unless it has to be exact" {
+  arrangement: Arrangement = [:red, :green, :red, :red]
+  expect Card.at_least(2, :red).front_is_true(arrangement)
+  expect Card.shared_by(3).front_is_true(arrangement)
+  expect not Card.exactly(2, :red).front_is_true(arrangement)
+}
+
 test "a player sees which side is true, unless it turns on their own mark" {
   view: View = [none, :red, :green]
   expect Card.at_least(1, :red).sides_open_to(view).map(side => side.is_front) == [true]

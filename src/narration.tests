@@ -11,6 +11,26 @@ test words {
   :named(1, none, :red, 0)  => "Bo names no color, and is red. No points."
 }
 
+const six: List<Text> = ["Ann", "Bo", "Cy", "Di", "Ed", "Flo"]
+
+test "an announcement has each name on the right side, whoever is certain" {
+  chosen = each(0..64)
+  seats = List.filled_by(6, seat => seat)
+  certain = seats.filter(seat => (chosen >> seat) & 1 == 1)
+  uncertain = seats.filter(seat => not certain.has(seat))
+  (called, rest) = event(:announced(certain, uncertain), six).cut_text("Still in the dark")
+  for seat, name in six {
+    expect called.count(name) == if certain.has(seat) { 1 } else { 0 }
+    expect (rest else "").count(name) == if certain.has(seat) { 0 } else { 1 }
+  }
+}
+
+test "a player is told each other player's true color" {
+  game = Game([:red, :green, :blue, :blue, :red, :green], 0, 0)
+  expect view(game, 2, six)
+    == "You see: Ann is red, Bo is green, Di is blue, Ed is red, Flo is green."
+}
+
 fn ending(standings: List<Standing>) -> Text { result(standings, names) }
 
 test ending {

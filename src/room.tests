@@ -189,3 +189,9 @@ test "someone who is watching is shown no marks and no cards, and is never asked
 
   expect news_for(ClientId(3), sent).size == room.sitting().game.events.size
 }
+
+test "the running totals go from the highest down, and ties keep their order" {
+  var room = room_of(4)
+  for at, total in [2, 5, 0, 2] { room.members[at].total = total }
+  expect room.totals() == "Running totals: Bo 5, Ann 2, Di 2, Cy 0."
+}
