@@ -125,7 +125,6 @@ proof fn pairs_are_enough(cards: [Card], one: Arrangement, other: Arrangement) {
     :either(left, right, one[seat]),
   ]
   prove every card in tried { cards.has(card) }
-  prove any card in tried { card.tells_apart(one, other) }
 }
 
 // `names` has the name of the player at each seat.

@@ -142,18 +142,14 @@ pub fn Game.phase(self) -> Phase {
 
   if @standings.any(standing => standing is :called(_)) { return :naming }
   for offset in 0..@standings.size {
-    invariant every earlier in 0..offset {
-      not @can_speak((@next_seat + earlier) % @standings.size)
-    }
-
     seat = (@next_seat + offset) % @standings.size
     if @standings[seat] is :wondering and not @has_left[seat] { return :speaking(seat) }
   }
 
+  // The loop has been round every seat.
   prove every seat in 0..@standings.size { not @can_speak(seat) } by {
     spec offset = (seat - @next_seat).floor_mod(@standings.size)
-    prove (@next_seat + offset) % @standings.size == seat by { cases @standings.size }
-    prove not @can_speak((@next_seat + offset) % @standings.size)
+    prove (@next_seat + offset) % @standings.size == seat
   }
 
   :over
@@ -209,6 +205,7 @@ pub fn Game.play(edit self, seat: Seat, number: Int) fails Refusal {
       and statement.is_true_of(before.island.true_marks())
   }
 
+  // It's one of the sides that the speaker was shown under that number.
   claim if succeeds and @events[heard] is :said(_, _, statement) {
     before.hand_shown_to(seat)[number - 1].has(statement)
   }
@@ -247,9 +244,8 @@ pub fn Game.play(edit self, seat: Seat, number: Int) fails Refusal {
 
   claim if succeeds and is_solved(before.island.knowledge) { not @standings.has(:wondering) }
 
-  claim if succeeds { @is_dealt() }
-
   // The turn passes on, and the card is replaced with the help of nothing but what's public.
+  claim if succeeds { @is_dealt() }
   claim if succeeds {
     @next_seat == (seat + 1) % @standings.size
       and @has_left == before.has_left
@@ -404,12 +400,10 @@ fn Game.forfeit(edit self, is_out: [Bool]) {
 
   for seat in 0..@standings.size {
     invariant old @events.size <= @events.size
-    invariant every later in seat..@standings.size { @standings[later] == (old @standings)[later] }
+
+    // The new events are the forfeits of the seats that have been gone through.
     invariant are_forfeits(@events[old @events.size..], called_among(old @standings, is_out, seat))
 
-    prove called_among(old @standings, is_out, seat + 1)
-      == called_among(old @standings, is_out, seat)
-        + if @standings[seat] is :called(_) and is_out[seat] { [seat] } else { [] }
     if @standings[seat] is :called(stake) and is_out[seat] { @settle(seat, stake, none) }
   }
 }

@@ -76,29 +76,9 @@ fn steps_of(game: Game) -> List<Step> {
     if arrangement.size == players and not fits(players, history, arrangement) {
       any step in steps { step.ruled_out.has(arrangement) }
     }
-  } by {
-    spec at = ruled_out_at(players, history, arrangement)
-    prove replayed[at].ruled_out.has(arrangement)
   }
 
   steps
-}
-
-// The position in the history of the evidence that ruled this arrangement out.
-spec fn ruled_out_at(players: Int, history: [Evidence], arrangement: Arrangement) -> Int {
-  claim if arrangement.size == players and not fits(players, history, arrangement) {
-    0 <= result < history.size
-      and fits(players, history[..result], arrangement)
-      and not fits(players, history[..result + 1], arrangement)
-  }
-
-  if history.size == 0 { return 0 }
-  earlier = history[..history.size - 1]
-  if fits(players, earlier, arrangement) {
-    earlier.size
-  } else {
-    ruled_out_at(players, earlier, arrangement)
-  }
 }
 
 // `names` has the name of the player at each seat.

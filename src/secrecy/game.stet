@@ -107,7 +107,6 @@ proof fn play_keeps_secret(game: Game, twin: Game, seat: Seat, number: Int) {
   // The announcement is true of both.
   fits_earlier(players, history, other, heard + 2)
   fits_earlier(players, history, truth, heard + 2)
-  prove history[..heard + 2][..heard + 1] == history[..heard + 1]
   prove every player in 0..players {
     is_certain(players, history[..heard + 1], truth, player)
       == is_certain(players, history[..heard + 1], other, player)
@@ -118,7 +117,6 @@ proof fn play_keeps_secret(game: Game, twin: Game, seat: Seat, number: Int) {
 
   // So is each mark that's shown.
   shown_marks_fit(next, next_twin)
-  prove next.events.size == next_twin.events.size
   prove next.events == next_twin.events
   prove history == next_twin.island.knowledge.history
   same_cards_to_deal(next.island.knowledge, next_twin.island.knowledge)
@@ -129,17 +127,6 @@ proof fn shown_marks_fit(game: Game, other: Game) {
   claim every event in game.events {
     if event is :named(seat, _, color, _) { other.island.true_marks().get(seat) == color }
   }
-
-  prove every at, event in game.events {
-    if event is :named(seat, _, color, _) { other.island.true_marks().get(seat) == color }
-  } by {
-    fits_earlier(
-      game.standings.size,
-      game.island.knowledge.history,
-      other.island.true_marks(),
-      at + 1,
-    )
-  }
 }
 
 proof fn same_cards_to_deal(known: Knowledge, other: Knowledge) {
@@ -148,11 +135,7 @@ proof fn same_cards_to_deal(known: Knowledge, other: Knowledge) {
   }
 
   if known.players != other.players or known.history != other.history { return }
-  prove every arrangement: Arrangement {
-    known.possible.has(arrangement) == other.possible.has(arrangement)
-  }
 
-  prove every card: Card { known.is_open(card) == other.is_open(card) }
   filter_same(cards.deck(known.players), card => known.is_open(card), card => other.is_open(card))
 }
 

@@ -46,7 +46,6 @@ pub fn request_keeps_secret(
 
   spec before = room.sitting()
   spec twin_before = twin.sitting()
-  prove before.game.phase() == twin_before.game.phase()
   proof game.keeps_secret(before.game, twin_before.game, room.change_for(request) else :time_out)
   proof narration.keeps_secret(
     before.game,
@@ -146,7 +145,6 @@ proof fn report_keeps_secret(room: Room, twin: Room, now: MonotonicTime) {
   next = reported(room, now) else return
   other = reported(twin, now) else return
   prove room.sitting().game.phase() == twin.sitting().game.phase()
-  prove next.members == other.members
   prove next.is_twin_of(other)
   prove next.members.size == room.members.size and every at, member in next.members {
     member.client == room.members[at].client and member.seat == room.members[at].seat
@@ -164,6 +162,7 @@ proof fn prompts_keep_secret(members: [Member], sitting: Sitting, twin: Sitting)
     }
   }
 
+  // Each prompt is written for its own reader's seat.
   prove every member in members {
     if narration.looks_the_same(sitting.game, twin.game, member.seat)
         and narration.prompt(sitting.game, member.seat, sitting.names) returns text
@@ -183,15 +182,5 @@ proof fn views_keep_secret(members: [Member], sitting: Sitting, twin: Sitting) {
         sent[seat] == other[seat]
       }
     }
-  }
-
-  prove every seat: Seat {
-    if narration.looks_the_same(sitting.game, twin.game, seat)
-        and narration.view(sitting.game, seat, sitting.names) returns text
-        and narration.view(twin.game, seat, sitting.names) returns other {
-      text == other
-    }
-  } by {
-    narration.keeps_secret(sitting.game, twin.game, seat, sitting.names)
   }
 }
