@@ -227,6 +227,9 @@ fn Room.walk_through(self, step: Int?) -> Text fails Refusal {
 }
 
 fn Room.is_playing(self) -> Bool {
+  // The proof that marks are hidden stops where this is false, so it mustn't be false too soon.
+  claim if @latest is some(sitting) and sitting.game.phase() is not :over { result }
+
   @latest is some(sitting) and sitting.game.phase() is not :over
 }
 
