@@ -48,24 +48,72 @@ around, so play as many games as there are players for a fair match.
 
 ## What's proved
 
+Each proof is about calls that return. None rules out a panic, which undoes the command and ends the
+connection that sent it.
+
+**Certainty** (src/knowledge.stet, src/island.stet)
 - The arrangements that the server counts as possible are exactly those that fit the public history,
-  including every announcement and silence (src/knowledge.stet).
+  including every announcement and silence.
 - The bell finds a player certain exactly when all the arrangements that fit their view and the
-  history give them one color. All are judged by the history as it was before that bell
-  (src/island.stet). Of those still playing, exactly these are called (src/game.stet).
+  history give them one color. All are judged by the history as it was before that bell.
 - The true arrangement is never eliminated, the side of a card that's read out is the true one, and
-  a player's true color is always among those left open to them (src/island.stet).
+  a player's true color is always among those left open to them. What each card means is only tested.
+
+**The draw** (src/marks.stet, src/room.stet)
+- Each mark comes from a three-way roll of its own, so any arrangement may be drawn. The cards' seed
+  is drawn apart from the marks. This trusts the system's random numbers.
+
+**A turn** (src/game.stet, src/narration.stet)
+- The speaker can play any card in their hand, and nobody else can play. That makes exactly one
+  statement and then one announcement, and ends the try of anyone it calls who has left.
+- `play N` reads out the true side of the card that's numbered N in its player's hand, and that side
+  is one of those listed for it. Putting the numbered cards into a message is only tested.
+- The announcement names exactly those who are certain and hadn't been called, and leaves exactly
+  those who aren't certain in the dark. Just those it names are called, for 1 point plus 1 for each
+  who is in the dark. Turning its seats into names is only tested.
+- The game's record of what was heard matches the history that everyone is judged by, item for item.
+  That each item is sent to the whole room is only tested.
+
+**Scores** (src/game.stet, src/room.stet)
 - Naming a color is accepted exactly when the player is called. It ends their try, wins the stake
-  only for their true color, and changes nobody else's standing (src/game.stet).
-- The replay behind the walkthrough finds, for each step, exactly the arrangements that fitted before
-  it and not after (src/walkthrough.stet).
+  only for their true color, and changes nobody else's standing. Nobody has two tries, nothing else
+  wins points, and a score never changes.
+- The winners are exactly those who scored and whom nobody beat, and the running totals are ranked
+  from the highest down. Printing them, and that a total counts each score once, are only tested.
+
+**Your color is secret** (src/secrecy/)
+- Take two games that differ only in marks that you can't see. For as long as both fit what everyone
+  has heard, the room sends you exactly the same words in both: the opening, your hand, every prompt,
+  `look` and every refusal, whoever joins, leaves, acts or runs out of time. That holds for someone
+  who is watching too, who sees no marks. It stops when the game is over, as the walkthrough then
+  shows every mark.
+- The proof starts once the marks and the seed are drawn, and ends at the messages that a room hands
+  over. Getting each line to the right room, and each message to the right connection, is only
+  tested. Nothing checks how long a reply takes, or stops one person from joining twice.
+
+**Every game ends** (src/ending.stet)
+- Everyone always has a card, and each card rules something out until one arrangement is left. Only
+  so many cards can be played, and timeouts happen, before a game is over. That the timer goes off
+  is only tested.
+
+**The walkthrough** (src/walkthrough.stet)
+- The replay finds, for each step, exactly the arrangements that fitted before it and not after.
+- Each statement, each announcement and every other step that ruled something out has a numbered
+  paragraph, once and in order. So every arrangement that was ruled out belongs to one of them. What
+  a paragraph says, and joining the paragraphs up, are only tested.
 
 ## What's only tested
 
 - All the wording, including that a card's words mean what the server takes them to mean, and the
-  walkthrough's reasons. In test/logicians.py, bots play the built server from its words alone, and
-  check each announcement against their own reasoning.
-- That neither your hand nor anything else you're sent gives away your color.
-- The size of the stake, the totals, the order of turns, and that a score stands.
-- That every game ends, even if players leave, keep quiet or stop reading.
+  walkthrough's reasons and counts. In test/logicians.py, bots play the built server from its words
+  alone, and check each hand, announcement, score, winner and ranking against their own reasoning.
+- That the whole server keeps your color secret, by playing games that differ in one mark side by
+  side (src/main.tests, and with generated moves, src/room.tests).
+- That a room hears each event once, and its totals, as people come and go (src/room.tests).
+- The order of turns, and that a player who leaves, keeps quiet or stops reading holds nobody up.
 - Rooms, players who act at the same time, and shutting down (src/main.tests).
+
+## What's checked at run time
+
+- The form of a name or a room, and the limits on players and seats.
+- That the walkthrough's opening line, which gives every mark, is only made for a game that's over.
