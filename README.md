@@ -48,8 +48,8 @@ around, so play as many games as there are players for a fair match.
 
 ## What's proved
 
-Each proof is about calls that return. None rules out a panic, which undoes the command and ends the
-connection that sent it.
+Each proof is about calls that return. They don't rule out a panic, which undoes the change that was
+being made.
 
 **Certainty** (src/knowledge.stet, src/island.stet)
 - The arrangements that the server counts as possible are exactly those that fit the public history,
@@ -57,7 +57,8 @@ connection that sent it.
 - The bell finds a player certain exactly when all the arrangements that fit their view and the
   history give them one color. All are judged by the history as it was before that bell.
 - The true arrangement is never eliminated, the side of a card that's read out is the true one, and
-  a player's true color is always among those left open to them. What each card means is only tested.
+  a player's true color is always among those left open to them. What each card means is only
+  tested.
 
 **The draw** (src/marks.stet, src/room.stet)
 - Each mark comes from a three-way roll of its own, so any arrangement may be drawn. The cards' seed
@@ -83,10 +84,10 @@ connection that sent it.
 
 **Your color is secret** (src/secrecy/)
 - Take two games that differ only in marks that you can't see. For as long as both fit what everyone
-  has heard, the room sends you exactly the same words in both: the opening, your hand, every prompt,
-  `look` and every refusal, whoever joins, leaves, acts or runs out of time. That holds for someone
-  who is watching too, who sees no marks. It stops when the game is over, as the walkthrough then
-  shows every mark.
+  has heard, the room sends you exactly the same words in both: the opening, your hand, every
+  prompt, `look` and every refusal, whoever joins, leaves, acts or runs out of time. That holds for
+  someone who is watching too, who sees no marks. It stops when the game is over, as the walkthrough
+  then shows every mark.
 - The proof starts once the marks and the seed are drawn, and ends at the messages that a room hands
   over. Getting each line to the right room, and each message to the right connection, is only
   tested. Nothing checks how long a reply takes, or stops one person from joining twice.
