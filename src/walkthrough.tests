@@ -82,3 +82,12 @@ test "the printed steps count down from every arrangement to the true one, and e
 
   expect left == 1
 }
+
+test "a silence is still called a silence once someone has been called" {
+  game = finished_game([:green, :blue, :blue], 1)
+  bells = game.events.filter(event => event is :announced(_, _))
+  expect bells[..2] == [:announced([0], [1, 2]), :announced([], [1, 2])]
+
+  headings = whole(game, names[..3]).lines().filter(line => line.contains("The bell: "))
+  expect headings[1].contains("The bell: silence.")
+}
