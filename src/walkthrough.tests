@@ -91,3 +91,30 @@ test "a silence is still called a silence once someone has been called" {
   headings = whole(game, names[..3]).lines().filter(line => line.contains("The bell: "))
   expect headings[1].contains("The bell: silence.")
 }
+
+test "the walkthrough retells each statement and each bell as the players heard it" (
+  truth: Truth,
+  seed: u64,
+) {
+  game = finished_game(truth, seed)
+  players = names[..truth.size]
+  heard = game.events
+    .filter(event => event is not :named(_, _, _, _))
+    .map(event => narration.event(event, players))
+  retold = whole(game, players)
+    .lines()
+    .filter(line => line.contains(" said: ") or line.contains("The bell: "))
+  expect retold.size == heard.size
+
+  var called_so_far = ""
+  for at, line in heard {
+    if line.contains(" says: ") {
+      expect retold[at].replace(" said: ", " says: ").cut('.').1 == line.cut('.').1
+      continue
+    }
+
+    called_so_far.add(line.cut_text("Still in the dark").0)
+    expect retold[at].contains("silence") == line.contains("Silence")
+    for name in players { expect retold[at].count(name) == called_so_far.count(name) }
+  }
+}
