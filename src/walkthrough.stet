@@ -136,8 +136,11 @@ fn Step.heading(self, names: [Text]) -> Text {
     :said(speaker, statement) => "{names[speaker]} said: \"{statement.words(names)}\""
     :announced(certain) => {
       seats = List.filled_by(certain.size, seat => seat).filter(seat => certain[seat])
+      previous = @before.history.last_where(evidence => evidence is :announced(_))
       if seats.is_empty() {
         "The bell: silence."
+      } else if previous == @evidence {
+        "The bell: silence. As before, only {who(seats, names)} could be certain."
       } else if seats.size == certain.size {
         "The bell: everyone could be certain."
       } else {

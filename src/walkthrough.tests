@@ -115,6 +115,7 @@ test "the walkthrough retells each statement and each bell as the players heard 
 
     called_so_far.add(line.cut_text("Still in the dark").0)
     expect retold[at].contains("silence") == line.contains("Silence")
-    for name in players { expect retold[at].count(name) == called_so_far.count(name) }
+    certain = retold[at].replace("everyone", players.join(" "))
+    for name in players { expect certain.count(name) == called_so_far.count(name) }
   }
 }
