@@ -152,6 +152,17 @@ test "a game is played to its end, and the next player opens the next one" with 
   })
 }
 
+test "nobody loses their turn to open because another player reconnects" with scenarios {
+  with_server(() => {
+    join(trio)
+    expect finish_game(trio, start_game(trio)).contains("Round 1. Ann says:")
+    close("Ann")
+    expect receive("Bo").starts_with("Ann leaves.")
+    join(["Ann"])
+    expect send("Ann", "start").ends_with("Waiting for Bo to play a card.\n")
+  })
+}
+
 test "any arrangement may be drawn" with scenarios {
   truth = each(marks.all_arrangements(3))
   with_marks(truth, 0, () => {
