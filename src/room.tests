@@ -190,6 +190,36 @@ test "someone who is watching is shown no marks and no cards, and is never asked
   expect news_for(ClientId(3), sent).size == room.sitting().game.events.size
 }
 
+type Happening = game | come_or_go(Someone)
+type Evening = List<Happening> where it.size <= 16
+
+// The opener goes to the back of the line, and so does a newcomer.
+test "whoever comes and goes, players open games in the order of a line" (
+  players: marks.PlayerCount,
+  evening: Evening,
+) {
+  var room = room_of(players), line = copy people[..players]
+  for happening in evening {
+    match happening {
+      :come_or_go(someone) => {
+        _ = room.make(:come_or_go(someone))
+        line.retain(name => name != people[someone])
+        if room.has(someone) { line.push(people[someone]) }
+      }
+      :game => if line.size >= min_players {
+        with Random = dice.loaded([:red, :green, :blue], 0) {
+          _ = room.make(:act(Int(room.members[0].client), :start))
+        }
+
+        opener = line.remove(0)
+        expect room.make(:time_out).any(message => message.text.contains("Round 1. {opener} says"))
+        line.push(opener)
+        while room.is_playing() { _ = room.make(:time_out) }
+      }
+    }
+  }
+}
+
 test "the running totals go from the highest down, and ties keep their order" {
   var room = room_of(4)
   for at, total in [2, 5, 0, 2] { room.members[at].total = total }
