@@ -26,6 +26,7 @@
   is short if too few cards are left. Once a single arrangement remains, any card may be dealt.
 - A called player's mark is shown once their try is over, whether or not they were right. They take
   no more turns, and the next turn waits until everyone who was called has had their try.
+- A game's first turn goes to whoever has waited longest since they joined or last had it.
 - When time runs out, the speaker's first card is played, or those who were called score nothing.
 - Leaving or losing the connection gives up the seat and the running total. The mark stays in the
   game, and the bell still judges its wearer as if they were listening.

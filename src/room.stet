@@ -11,7 +11,13 @@ pub type ClientId = distinct Int
 pub data Message { to: ClientId, text: Text }
 
 // Someone who joined after the latest game began has no seat, and hears only what's public.
-data Member { client: ClientId, name: Name, seat: Seat? = none, total: Int = 0 }
+data Member {
+  client: ClientId,
+  name: Name,
+  seat: Seat? = none,
+  total: Int = 0,
+  waiting_since: Int,  // how many games had begun once they joined, or last spoke first
+}
 
 // A game, and how far the room has been told about it.
 data Sitting {
@@ -51,7 +57,7 @@ pub fn Room.join(edit self, client: ClientId, name: Name) fails Refusal {
     fail Refusal { reason: "Someone in that room is already called {name}." }
   }
 
-  @members.push(Member { client, name })
+  @members.push(Member { client, name, waiting_since: @games_begun })
   @tell_everyone("{name} joins. {@roll_call()}")
   if @is_playing() {
     @tell(client, "A game is under way. You'll be dealt into the next one.")
@@ -113,8 +119,9 @@ fn Room.start(edit self) fails Refusal {
 }
 
 fn Room.begin(edit self, truth: Arrangement, seed: u64) {
-  opener = @games_begun % truth.size  // Speaking first is an advantage, so it goes around.
+  opener = @next_opener()
   @games_begun += 1
+  @members[opener].waiting_since = @games_begun
   @latest = Sitting { game: Game(truth, opener, seed), names: @members.map(member => member.name) }
   @members = seated(@members)
   @tell_everyone("\n=== Game {@games_begun} ===")
@@ -122,6 +129,11 @@ fn Room.begin(edit self, truth: Arrangement, seed: u64) {
     "Each of you now wears a red, green or blue mark. You have {@move_time} for each move."
   )
   @unsent.append(views(@members, @sitting()))
+}
+
+// Speaking first is an advantage, so it goes to whoever has waited longest for it.
+fn Room.next_opener(self) -> Seat {
+  @members.find_min_by(member => member.waiting_since) else panic("the room is empty")
 }
 
 fn seated(members: [Member]) -> List<Member> {

@@ -19,7 +19,7 @@ pub fn opening_keeps_secret(
   var twin = copy room
   room.begin(truth, seed)
   twin.begin(other_truth, seed)
-  proof game.begin_as_twins(truth, other_truth, (old room.games_begun) % truth.size, seed)
+  proof game.begin_as_twins(truth, other_truth, (old room).next_opener(), seed)
   prove room.is_twin_of(twin)
   proof views_keep_secret(room.members, room.sitting(), twin.sitting())
   prove room.tells_no_more(twin, room.unsent, twin.unsent)
