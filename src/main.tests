@@ -76,6 +76,21 @@ test "a slip of the keyboard doesn't cost a player their place" with scenarios {
   })
 }
 
+test "a player still hears the room while a line of theirs is unfinished" with scenarios {
+  with_server(() => {
+    size = each(4, 256, 257, 258, 512, 513, 5000)
+    join(["Ann"])
+    _ = write_bytes("Ann", " ".repeat(size), 1s)
+    join(["Bo"])
+    expect receive("Ann") == "Bo joins. In room lagoon: Ann, Bo.\n"
+
+    // The end of a long line isn't a command, but the next line is.
+    roll_call = "In room lagoon: Ann, Bo.\n"
+    expect send("Ann", "look") == if size == 4 { roll_call } else { "That line is too long.\n" }
+    expect send("Ann", "look") == roll_call
+  })
+}
+
 test "a web page can't join through its visitor's browser" with scenarios {
   with_server(() => {
     join(["Ann"])
