@@ -54,6 +54,9 @@ fn disconnect(client: ClientId) {
 }
 
 pub fn handle_connection(edit connection: listener.Connection) {
+  // It only waits for input in a way that the room's messages can interrupt.
+  claim never uses Net.read except [listener.Connection.read_line_or]
+
   visit = Visit { client: shared_state.change(Shared, (shared, _) => shared.connect()) }
   tell(visit.client, welcome)
   loop {
