@@ -47,7 +47,7 @@ pub const options: listener.Options = listener.Options {
 }
 
 // However the connection ends, even in a panic, its Visit is dropped, and that frees its place.
-unique type Visit { client: ClientId } cleanup disconnect(client)
+unique type Visit { client: ClientId, is_in_long_line: Bool = false } cleanup disconnect(client)
 
 fn disconnect(client: ClientId) {
   shared_state.change(Shared, (shared, tx) => shared.disconnect(edit tx, client))
@@ -57,14 +57,14 @@ pub fn handle_connection(edit connection: listener.Connection) {
   // It only waits for input in a way that the room's messages can interrupt.
   claim never uses Net.read except [listener.Connection.read_line_or]
 
-  visit = Visit { client: shared_state.change(Shared, (shared, _) => shared.connect()) }
+  var visit = Visit { client: shared_state.change(Shared, (shared, _) => shared.connect()) }
   tell(visit.client, welcome)
   loop {
     outbox = shared_state.change(Shared, (shared, _) => shared.take_outbox(visit.client))
     connection.send(outbox.text)
     if outbox.is_last { return }
 
-    line = next_line(edit connection, visit.client) else continue
+    line = next_line(edit connection, edit visit) else continue
     if line.is_blank() { continue }
     {
       match command.parse(line) {
@@ -86,20 +86,28 @@ pub fn handle_connection(edit connection: listener.Connection) {
   }
 }
 
-// Returns none if there's something to send first.
-fn next_line(edit connection: listener.Connection, client: ClientId) -> Text? {
+// Returns none if there may be something to send first. A line that's too long is dropped a piece
+// at a time, so that the client still hears the room until it ends.
+fn next_line(edit connection: listener.Connection, edit visit: Visit) -> Text? {
+  client = visit.client
   connection.mark_idle()
   line = connection.read_line_or(
     max_line_size,
     state.output_signal(client),
     () => shared_state.read(Shared, shared => shared.has_output(client)),
   ) catch :too_long {
-    connection.skip_line()
-    tell(client, "That line is too long.")
+    connection.skip(max_line_size)
+    visit.is_in_long_line = true
     none
   }
 
-  (try line).utf8_lossy()
+  bytes = try line
+  if replace(edit visit.is_in_long_line, false) {
+    tell(client, "That line is too long.")
+    return none
+  }
+
+  bytes.utf8_lossy()
 }
 
 // Replies go through the outbox too, so that they keep their place among the room's messages.
