@@ -326,6 +326,18 @@ test "the walkthrough closes a game, and can't be had before" with scenarios {
   })
 }
 
+test "a game that's abandoned before its first card has no step to choose" with scenarios {
+  with_server(() => {
+    join(trio)
+    _ = start_game(trio)
+    join(["Di"])
+    for player in trio { close(player) }
+    ending = receive("Di")
+    expect ending.contains("Game over.") and not ending.contains("Type `walkthrough NUMBER`")
+    expect send("Di", "walkthrough 1") == "No card was played, so nothing was ruled out.\n"
+  })
+}
+
 // All that Ann, and then Di, who is watching, are sent in a game in which they try every command.
 fn sent_to_ann_and_di(truth: Arrangement, seed: u64) -> (Text, Text) {
   var to_ann = "", to_di = ""
