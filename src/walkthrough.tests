@@ -119,3 +119,29 @@ test "the walkthrough retells each statement and each bell as the players heard 
     for name in players { expect certain.count(name) == called_so_far.count(name) }
   }
 }
+
+type Timeouts = Int where 0 <= it <= 8
+
+test "whenever a game is abandoned, the steps on offer are just those that can be had" (
+  truth: Truth,
+  seed: u64,
+  timeouts: Timeouts,
+) {
+  var game = Game(truth, 0, seed)
+  for _ in 0..timeouts { game.time_out() }
+  for seat in 0..truth.size { game.leave(seat) }
+
+  players = names[..truth.size]
+  text = whole(game, players)
+  steps = text.count("Arrangements: ")
+  expect text.contains("Type `walkthrough NUMBER`") == (steps > 0)
+  for number in 0..=steps + 1 {
+    reply = one_step(game, number, players) catch refusal {
+      expect not (1 <= number <= steps)
+      expect (refusal.reason == "Choose a step from 1 to {steps}.") == (steps > 0)
+      continue
+    }
+
+    expect reply.starts_with("{number}. ") and text.lines().has(reply.lines()[0])
+  }
+}
