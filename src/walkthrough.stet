@@ -7,6 +7,7 @@ import ./narration { who }
 
 const examples_shown = 4
 const arrangements_per_line = 10
+const no_steps = "No card was played, so nothing was ruled out."
 
 // `at` is the position of the evidence in the history.
 data Step { at: Size, evidence: Evidence, before: Knowledge, ruled_out: List<Arrangement> }
@@ -95,6 +96,8 @@ fn paragraphs(game: Game, names: [Text]) -> List<Text> {
   steps = steps_of(game)
   worn = List.filled_by(names.size, seat => "{names[seat]} {truth[seat].name}")
   opening = "=== Walkthrough ===\nThe marks were: {worn.join(", ")}. In short, {letters(truth)}."
+  if steps.is_empty() { return [opening, no_steps] }
+
   summaries = List.filled_by(steps.size, at => "{at + 1}. {steps[at].summary(truth, names)}")
   [opening] + summaries + ["Type `walkthrough NUMBER` for all that a step ruled out."]
 }
@@ -117,6 +120,7 @@ fn Step.summary(self, truth: Arrangement, names: [Text]) -> Text {
 
 pub fn one_step(game: Game, number: Int, names: [Text]) -> Text fails Refusal {
   steps = steps_of(game)
+  if steps.is_empty() { fail Refusal { reason: no_steps } }
   if not (1 <= number <= steps.size) {
     fail Refusal { reason: "Choose a step from 1 to {steps.size}." }
   }
