@@ -119,6 +119,14 @@ fn Room.start(edit self) fails Refusal {
 }
 
 fn Room.begin(edit self, truth: Arrangement, seed: u64) {
+  // Everyone has a seat of their own, which the game calls by their name.
+  claim @members.size == old @members.size
+  claim every seat, member in @members {
+    member.client == (old @members)[seat].client
+      and member.seat == Seat.of(seat)
+      and @sitting().names[seat] == (old @members)[seat].name
+  }
+
   opener = @next_opener()
   @games_begun += 1
   @members[opener].waiting_since = @games_begun

@@ -70,6 +70,20 @@ pub fn request_keeps_secret(
   )
 }
 
+// Those proofs go by a member's seat for what they can see. So nobody may get a seat, or change
+// theirs, during a game.
+pub fn request_keeps_seats(edit room: Room, request: Request, now: MonotonicTime) {
+  proved require room.is_playing()
+  claim every member in room.members {
+    member.seat is none or any before in old room.members {
+      before.client == member.client and before.seat == member.seat
+    }
+  }
+
+  _ = room.handle(request, now)
+  _ = room.take_messages(now)
+}
+
 // Are these rooms the same in every way, but for the marks and what's waiting to be sent?
 spec fn Room.is_twin_of(self, other: Room) -> Bool {
   @latest is some(sitting)
