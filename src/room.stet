@@ -238,6 +238,9 @@ fn recap(events: [Event], names: [Text]) -> Text {
 }
 
 fn Room.walk_through(self, step: Int?) -> Text fails Refusal {
+  // No part of it can be had before the game is over.
+  claim if succeeds { @latest is some(sitting) and sitting.game.phase() is :over }
+
   if @latest is none or @is_playing() {
     fail Refusal { reason: "The walkthrough comes when a game is over." }
   }
