@@ -89,6 +89,9 @@ pub fn Room.act(edit self, client: ClientId, action: Action) fails Refusal {
 }
 
 pub fn Room.is_overdue(self, now: MonotonicTime) -> Bool {
+  // The timer asks this of every room, where a panic would end the whole server.
+  claim never panics
+
   @is_playing() and @sitting().prompted_at is some(since) and now - since >= @move_time
 }
 
