@@ -9,6 +9,12 @@
 - **Is there one announcement for each statement, or are they repeated until nobody learns more?**
   One, as the spec words it. Someone who becomes certain by hearing an announcement is named in the
   next one, after the next statement.
+- **Is the server only for people who trust each other?** It takes that for granted. One person can
+  take two seats and read their own mark. Someone who has joined is never dropped for keeping quiet,
+  so they're dealt into every game, and idle connections can keep a room or the whole server full.
+- **Should a `play` that comes just too late be refused?** It's refused if the turn has passed on.
+  But the last player in the dark gets the next turn at once, so it plays the card that has that
+  number in their new hand. To tell the two apart, `play` would have to give the round.
 
 ## Rules that must always hold
 1. I'm called certain exactly when every arrangement that fits what I see and what everyone has

@@ -49,7 +49,7 @@ around, so play as many games as there are players for a fair match.
 ## What's proved
 
 Each proof is about calls that return. They don't rule out a panic, which undoes the change that was
-being made.
+being made and disconnects whoever asked for it.
 
 **Certainty** (src/knowledge.stet, src/island.stet)
 - The arrangements that the server counts as possible are exactly those that fit the public history,
@@ -88,6 +88,8 @@ being made.
   prompt, `look` and every refusal, whoever joins, leaves, acts or runs out of time. That holds for
   someone who is watching too, who sees no marks. It stops when the game is over, as the walkthrough
   then shows every mark.
+- Nobody gets a seat or changes theirs during a game, so the marks that you can't see stay the same.
+  No step of the walkthrough can be had until the game is over.
 - The proof starts once the marks and the seed are drawn, and ends at the messages that a room hands
   over. Getting each line to the right room, and each message to the right connection, is only
   tested. Nothing checks how long a reply takes, or stops one person from joining twice.
@@ -111,7 +113,9 @@ being made.
 - That the whole server keeps your color secret, by playing games that differ in one mark side by
   side (src/main.tests, and with generated moves, src/room.tests).
 - That a room hears each event once, and its totals, as people come and go (src/room.tests).
-- The order of turns, and that a player who leaves, keeps quiet or stops reading holds nobody up.
+- That the walkthrough retells each statement and silence as it was heard (src/walkthrough.tests).
+- Who speaks first, the order of turns, and that a player who leaves, keeps quiet or stops reading
+  holds nobody up for longer than the time for a move.
 - Rooms, players who act at the same time, and shutting down (src/main.tests).
 
 ## What's checked at run time
