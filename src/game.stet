@@ -399,8 +399,6 @@ fn Game.forfeit(edit self, is_out: [Bool]) {
   }
 
   for seat in 0..@standings.size {
-    invariant old @events.size <= @events.size
-
     // The new events are the forfeits of the seats that have been gone through.
     invariant are_forfeits(@events[old @events.size..], called_among(old @standings, is_out, seat))
 

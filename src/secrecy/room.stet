@@ -184,6 +184,7 @@ proof fn prompts_keep_secret(members: [Member], sitting: Sitting, twin: Sitting)
       text == other
     }
   } by {
+    // The words for a seat depend on no mark that it can't see.
     narration.keeps_secret(sitting.game, twin.game, member.seat, sitting.names)
   }
 }
