@@ -1,32 +1,31 @@
 # Notes
 
 ## Open questions
-- **How can a player choose a true statement without knowing their own color?** A hand of
-  statements that the server knows to be true would tell its holder about their own mark in private,
-  and then "their view and the public history" wouldn't be all that they know. So a card has two
-  sides, a statement and its opposite, and the side that's true is read out. Where the marks that
-  the holder sees settle which side that is, the hand shows just that side.
-- **Is there one announcement for each statement, or are they repeated until nobody learns more?**
-  One, as the spec words it. Someone who becomes certain by hearing an announcement is named in the
-  next one, after the next statement.
-- **Is the server only for people who trust each other?** It takes that for granted. One person can
-  take two seats and read their own mark. Someone who has joined is never dropped for keeping quiet,
-  so they're dealt into every game, and idle connections can keep a room or the whole server full.
-- **Should a `play` that comes just too late be refused?** It's refused if the turn has passed on.
-  But the last player in the dark gets the next turn at once, so it plays the card that has that
-  number in their new hand. To tell the two apart, `play` would have to give the round.
+None.
 
 ## Rules that must always hold
 1. I'm called certain exactly when every arrangement that fits what I see and what everyone has
    heard gives me the same color.
 2. The true arrangement is never ruled out, so nothing that I'm told is false.
 3. We're all judged at the same moment. Nobody is certain because of the announcement that names them.
-4. Nothing that I'm sent gives my color away, beyond what I see and what everyone has heard.
+4. Nothing that I'm sent gives my color away, beyond what I see and what everyone has heard. That
+   holds with computer players in the game too.
 5. I score only by naming my true color when I've just been called certain, and only once in a game.
 6. Nobody can stall a game by leaving, keeping quiet or not reading, and every game ends.
 7. The walkthrough accounts for every arrangement that was ruled out, at the step that ruled it out.
+8. A computer player never peeks. Its moves depend only on the marks that it sees, its own hand and
+   what everyone has heard.
+9. No game ever waits for a computer player, whoever acts, leaves or runs out of time.
 
 ## Other rules
+- A card has two sides, a statement and its opposite, and the true one is read out. So holding a
+  card tells nobody anything about their own mark.
+- There's one bell for each statement. Someone who becomes certain by hearing it is named at the next.
+- The bell goes by what was read out, and takes no evidence from why that card was chosen, whether a
+  person or a computer player chose it.
+- A late `play` counts if it's that player's turn again, and plays that number from their new hand.
+- The server is for people who trust each other, and its instructions say so. One person can take
+  two seats and read their own mark, and a member who keeps quiet is never dropped.
 - A name or a room is 1 to 16 ASCII letters or digits. Case doesn't matter in anything that's typed.
 - A hand never holds a card whose true side is already public. Such a card is replaced, and a hand
   is short if too few cards are left. Once a single arrangement remains, any card may be dealt.
@@ -38,6 +37,24 @@
   game, and the bell still judges its wearer as if they were listening.
 - Someone who joins during a game hears what's public, sees no marks, and plays in the next game.
   That goes for a player who comes back too.
-- A room and its totals last until the last member leaves.
+- A room and its totals last until the last person leaves. Its computer players end with it.
 - A line over 256 bytes is ignored. A client is disconnected if it's quiet for 10 minutes before
   joining, if it reads nothing of what's waiting for a minute, or if 64 KB piles up for it.
+
+### Computer players
+- Anyone in a room may add one with `bot NAME LEVEL`. It joins as a person does, with the same rules
+  for names and full rooms, and has a mark, a hand, turns, a total and a share of first turns.
+- Each "In room" list gives its level, as "Kai (sharp)". Elsewhere it's just "Kai".
+- `dismiss NAME` makes it leave, and drops its total. That's refused during a game, even if it's only
+  waiting for the next. A word that can't be a name is refused as it is by `join`.
+- When a person joins a full room between games, the computer player that was added last leaves to
+  make way. A refused join removes nobody, and the name of the one who would leave counts as taken.
+- It moves at once, and no "Waiting for" line names it. Those who are called name their true colors
+  in seat order, before any person is prompted. A person's time starts at their own prompt.
+- Once no person has a move left, the computer players finish the game straight away.
+- `easy` plays its first card.
+- `sharp` plays the card that's worth most. For each color that it can't yet rule out for itself, it
+  works out the side that would be read out and the bell that would follow, and a card's worth is the
+  sum of the points that those bells would call it for. A tie goes to the card that newly calls the
+  fewest rivals, summed over the same colors and counting those who have left, and then to the
+  lowest number.
