@@ -9,8 +9,11 @@ own, and each round of silence is evidence.
     tmp/main --listen 127.0.0.1:9000
 
 Each player connects with a plain line-by-line client, such as `nc 127.0.0.1 9000`. Add
-`--move-time 90s` to change the five minutes that a player has for each move. Nothing is saved, and
-there are no accounts or encryption, so anyone who can reach the port can play.
+`--move-time 90s` to change the five minutes that a player has for each move. Nothing is saved.
+
+**The server is for people who trust each other.** There are no accounts or encryption, so anyone
+who can reach the port can play. Nothing stops someone from joining twice to read their own mark, or
+from keeping a place that they don't use.
 
 | Type | To |
 |-|-|

@@ -76,6 +76,12 @@ test "a slip of the keyboard doesn't cost a player their place" with scenarios {
   })
 }
 
+test "the help says whom the server is for" with scenarios {
+  with_server(() => {
+    expect send("Ann", "help").contains("This server is for people who trust each other.")
+  })
+}
+
 test "a player still hears the room while a line of theirs is unfinished" with scenarios {
   with_server(() => {
     size = each(4, 256, 257, 258, 512, 513, 5000)

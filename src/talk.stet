@@ -27,6 +27,9 @@ const help = """
   If you're called, you have one try at naming your color. It's worth 1 point,
   and 1 more for each rival who is still in the dark. The rest play on.
 
+  This server is for people who trust each other. Nothing stops someone from
+  joining twice to read their own mark, or from keeping a place they don't use.
+
   Commands:
     join NAME [ROOM]  enter a room
     start             begin a game with everyone in the room
