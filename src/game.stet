@@ -1,9 +1,10 @@
 // One game: whose turn it is, what's in each hand, and who has scored.
-part ending, secrecy/game
+part autoplay, ending, secrecy/game
 
 import random
 import ./cards { Card, Statement }
 import ./command { Refusal }
+import ./computer { Level, Outlook }
 import ./island { Island }
 import ./knowledge { Evidence, Knowledge, fits, is_certain }
 import ./marks { Arrangement, Color, Seat }

@@ -99,3 +99,103 @@ test "the cards that are dealt don't depend on the marks" (truth: Truth, seed: u
     other.time_out()
   }
 }
+
+test "a sharp player's choice is the same whatever its own color" {
+  var game = Game([:red, each(Color.all), :blue], 1, 0)
+  game.hands[1] = [:either(0, 2, :red), :alike(0, 1), :either(0, 1, :green)]
+  (level, number) = each((Level.sharp, 3), (Level.easy, 1))
+  card = game.hands[1][number - 1]
+  game.move_computers([none, level, none])
+  expect game.events[0] is :said(1, 1, statement) and statement.card == card
+}
+
+test "computer players who are called name their colors in seat order, and wait for nobody" {
+  var game = Game([:red, :red, :red, :blue], 3, 0)
+  game.play_card(3, :exactly(3, :red))
+  expect game.standings == [:called(2), :called(2), :called(2), :wondering]
+  game.move_computers([none, :sharp, :easy, :easy])
+  expect game.events[2..] == [:named(1, :red, :red, 2), :named(2, :red, :red, 2)]
+  expect game.phase() == :naming
+}
+
+// The game as it would stand after these moves, with this seat in each color that fits what's been
+// heard. The moves are made by people, so that no computer player's code has a part in it.
+fn supposed_games(truth: Truth, seed: u64, moves: [Move], seat: Seat) -> List<Game> {
+  games = Color.all.map(color => {
+    var game = Game(marks.recolored(truth, seat, color), 0, seed)
+    for move in moves { game.try_move(move) }
+    game
+  })
+
+  games.filter(game => game.events == games[Int(truth[seat])].events)
+}
+
+// The ticket's rule for a sharp player, done by really playing each card in each of those games.
+fn model_choice(games: [Game], seat: Seat) -> Int {
+  var best = 0, best_worth = -1, best_rivals = 0
+  for number in 1..=games[0].hands[seat].size {
+    var worth = 0, rivals = 0
+    for game in games {
+      var tried = copy game
+      tried.play(seat, number)
+      if tried.standings[seat] is :called(stake) { worth += stake }
+      :announced(newly_certain, _) = tried.events[game.events.size + 1] else panic("no bell")
+      rivals += newly_certain.count(player => player != seat)
+    }
+
+    if worth > best_worth or (worth == best_worth and rivals < best_rivals) {
+      (best, best_worth, best_rivals) = (number, worth, rivals)
+    }
+  }
+
+  best
+}
+
+type SmallTruth = List<Color> where 3 <= it.size <= 5
+
+test "a sharp player's card is the one that a plain model picks, even after a rival has left" (
+  truth: SmallTruth,
+  seed: u64,
+  leaver: Seat?,
+) {
+  var game = Game(truth, 0, seed), moves = List<Move>()
+  var move = if leaver is some(seat) { Move.leave(seat) } else { Move.time_out }
+  loop {
+    game.try_move(move)
+    moves.push(move)
+    match game.phase() {
+      :over => return
+      :naming => move = :time_out
+      :speaking(seat) => {
+        number = game.outlook_of(seat).choose_card(:sharp)
+        expect number == model_choice(supposed_games(truth, seed, moves, seat), seat)
+        move = :play(seat, u8(number))
+      }
+    }
+  }
+}
+
+test "whatever the people do, computer players are never waited for, and always score" (
+  truth: SmallTruth,
+  seed: u64,
+  seating: [Level?; 5],
+  moves: Moves,
+) {
+  levels = seating[..truth.size]
+  var game = Game(truth, 0, seed)
+  game.move_computers(levels)
+  for move in moves + List.filled_by(truth.size, seat => Move.leave(seat)) {
+    if move is :leave(seat) and levels[seat % truth.size] is not none { continue }
+    game.try_move(move)
+    game.move_computers(levels)
+    for seat, level in levels {
+      if level is none { continue }
+      expect game.phase() != :speaking(seat) and game.standings[seat] is not :called(_)
+    }
+  }
+
+  expect game.phase() == :over
+  for seat, level in levels {
+    if level is not none { expect game.standings[seat].points() > 0 }
+  }
+}
