@@ -1,4 +1,5 @@
 // The lines that a player may type.
+import ./computer { Level }
 import ./marks { Color }
 
 const max_name_size = 16
@@ -12,7 +13,14 @@ fn is_name(text: Str) -> Bool {
 }
 
 pub type Command = join(name: Name, room: Name) | in_room(Action) | help | quit
-pub type Action = start | play(number: Int) | name(Color) | look | walkthrough(step: Int?)
+
+pub type Action =
+  | start
+  | play(number: Int)
+  | name(Color)
+  | look
+  | walkthrough(step: Int?)
+  | bot(name: Name, level: Level)
 
 // Why a command wasn't carried out, in words for the player who typed it.
 pub data Refusal { reason: Text }
@@ -28,6 +36,7 @@ pub fn parse(line: Str) -> Command fails Refusal {
     ["look"] => :in_room(:look)
     ["walkthrough"] => :in_room(:walkthrough(none))
     ["walkthrough", number] => :in_room(:walkthrough(parse_number(number)))
+    ["bot", name, level] => :in_room(:bot(parse_name(capitalized(name)), parse_level(level)))
     ["help"] => :help
     ["quit"] => :quit
     else => fail Refusal { reason: "I don't understand that. Type `help` for the commands." }
@@ -46,6 +55,10 @@ fn parse_color(word: Str) -> Color {
   Color.from_name(word) else fail Refusal { reason: "The colors are red, green and blue." }
 }
 
+fn parse_level(word: Str) -> Level {
+  Level.from_name(word) else fail Refusal { reason: "The levels are easy and sharp." }
+}
+
 fn capitalized(word: Str) -> Text {
   initial = word.first_bytes(1)
   initial.upper_ascii() + word[initial.size..]
@@ -56,6 +69,7 @@ test parse {
   " JOIN  aNN Reef " => :join("Ann", "reef")
   "play 2"           => :in_room(:play(2))
   "Name RED"         => :in_room(:name(:red))
+  "bot KAI Sharp"    => :in_room(:bot("Kai", :sharp))
   "quit"             => :quit
 }
 
@@ -66,4 +80,5 @@ test "a name is short and plain" {
   name = each("a:b", "émile", "a\u{1b}[2J", "abcdefghijklmnopq")
   expect parse("join {name}") fails Refusal { .. }
   expect parse("join ann {name}") fails Refusal { .. }
+  expect parse("bot {name} easy") fails Refusal { .. }
 }

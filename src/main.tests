@@ -219,11 +219,13 @@ test "`play N` reads out the card that its player was shown as number N" with sc
   })
 }
 
+const too_few = "A game needs at least 3 players. Type `bot NAME easy` to add a computer player.\n"
+
 test "a game needs a room and three players, and a latecomer sees no marks" with scenarios {
   with_server(() => {
     expect send("Ann", "start").ends_with("First type `join NAME`.\n")
     join(["Ann", "Bo"])
-    expect send("Ann", "start") == "A game needs at least 3 players.\n"
+    expect send("Ann", "start") == too_few
     join(["Cy"])
     _ = start_game(trio)
 
@@ -385,4 +387,70 @@ test "Ann's color changes nothing that she or a watcher is sent, until it change
       }
     }
   }
+}
+
+// Starts a game in which Ann is the only person, and answers just her own prompts. Returns all that
+// she read.
+fn play_alone() -> Text {
+  var transcript = send("Ann", "start")
+  while not transcript.contains("Game over.") {
+    is_her_turn = transcript.ends_with("Type `play NUMBER`.\n")
+    expect is_her_turn or transcript.lines().last()?.starts_with("Type `name COLOR`") == true
+    transcript.add(send("Ann", if is_her_turn { "play 1" } else { "name red" }))
+  }
+
+  transcript
+}
+
+// The number after this name, in the line that begins with this heading.
+fn number_for(name: Str, heading: Str, transcript: Str) -> Int {
+  line = transcript.lines().last_where(line => line.starts_with(heading)) else panic("no {heading}")
+  line.cut_text("{name} ").1?.split_in(ascii_set(",.")).first()?.to_int() else panic("no {name}")
+}
+
+test "one person plays whole games with two computer players" with scenarios {
+  with_server(() => {
+    join(["Ann"])
+    expect send("Ann", "bot kai sharp") == "Kai joins. In room lagoon: Ann, Kai (sharp).\n"
+    expect send("Ann", "start") == too_few
+    expect send("Ann", "bot KAI easy") == "Someone in that room is already called Kai.\n"
+    expect send("Ann", "bot lea clever") == "The levels are easy and sharp.\n"
+    expect send("Ann", "bot lea easy")
+      == "Lea joins. In room lagoon: Ann, Kai (sharp), Lea (easy).\nOnce you're all here, anyone may type `start`.\n"
+
+    var totals = Map<Text, Int>()
+    for opener in ["Ann", "Kai", "Lea"] {
+      transcript = play_alone()
+      expect transcript.contains("Round 1. {opener} says:")
+      expect ["Waiting for", "(sharp)", "(easy)"].all(words => not transcript.contains(words))
+      for name in ["Ann", "Kai", "Lea"] {
+        points = number_for(name, "Points: ", transcript)
+        expect name == "Ann" or points > 0
+        totals.get_or_insert(name, 0) += points
+        expect number_for(name, "Running totals: ", transcript) == totals[name]
+      }
+    }
+  })
+}
+
+test "a computer player that's added during a game is dealt into the next" with scenarios {
+  with_server(() => {
+    expect send("Ann", "bot kai easy").ends_with("First type `join NAME`.\n")
+    join(trio)
+    colors = start_game(trio)
+    expect send("Bo", "bot kai easy") == "Kai joins. In room lagoon: Ann, Bo, Cy, Kai (easy).\n"
+    expect not finish_game(trio, colors).contains("Kai names")
+    expect send("Ann", "start").contains("Kai is ")
+  })
+}
+
+test "a room ends with its last person, even in the middle of a game" with scenarios {
+  with_server(() => {
+    join(["Ann"])
+    expect send("Ann", "bot kai sharp\nbot lea easy\nstart").contains("Your turn.")
+    expect send("Ann", "quit") == "Goodbye.\n"
+    _ = receive("Bo")
+    expect send("Bo", "join bo") == "Bo joins. In room lagoon: Bo.\n"
+    expect send("Bo", "look") == "In room lagoon: Bo.\n"
+  })
 }

@@ -1,7 +1,8 @@
-// A room: the people in it, the games that they play, and what each of them is told.
+// A room: the players in it, the games that they play, and what each of them is told.
 part secrecy/room
 
 import ./command { Action, Name, Refusal }
+import ./computer { Level }
 import ./game { Event, Game, Phase }
 import ./marks { Arrangement, Seat, max_players, min_players }
 import ./narration
@@ -10,19 +11,25 @@ import ./walkthrough
 pub type ClientId = distinct Int
 pub data Message { to: ClientId, text: Text }
 
+type Player = person(ClientId) | computer(Level)
+
 // Someone who joined after the latest game began has no seat, and hears only what's public.
 data Member {
-  client: ClientId,
+  player: Player,
   name: Name,
   seat: Seat? = none,
   total: Int = 0,
   waiting_since: Int,  // how many games had begun once they joined, or last spoke first
 }
 
+// A member who is a person. Nothing is sent to a computer player.
+data Reader { client: ClientId, seat: Seat? }
+
 // A game, and how far the room has been told about it.
 data Sitting {
   game: Game,
-  names: List<Text>,  // by seat
+  names: List<Text>,     // by seat
+  levels: List<Level?>,  // by seat, with none for a person
   events_told: Size = 0,
   prompted_for: (Int, Phase)? = none,  // a round, and a phase in it
   prompted_at: MonotonicTime? = none,
@@ -39,16 +46,25 @@ pub type Room {
 
 pub fn Room.new(name: Name, move_time: Duration) -> Room { Room { name, move_time } }
 
-pub fn Room.is_empty(self) -> Bool { @members.is_empty() }
+pub fn Room.has_people(self) -> Bool { @members.any(member => member.player is :person(_)) }
 
-// Returns what the calls since the last one have left to be sent, in order. The time for a move
-// starts when its prompt is taken.
+// Returns what the calls since the last one have left to be sent, in order. Computer players make
+// their moves first, so only people are prompted. The time for a move starts when its prompt is
+// taken.
 pub fn Room.take_messages(edit self, now: MonotonicTime) -> List<Message> {
-  if @latest is not none { @report(now) }
+  if edit @latest is some(sitting) {
+    sitting.game.move_computers(sitting.levels)
+    @report(now)
+  }
+
   replace(edit @unsent, [])
 }
 
 pub fn Room.join(edit self, client: ClientId, name: Name) fails Refusal {
+  @admit(:person(client), name)
+}
+
+fn Room.admit(edit self, player: Player, name: Name) fails Refusal {
   if @members.size >= max_players {
     fail Refusal { reason: "That room is full. Type `join NAME ROOM` to use another." }
   }
@@ -57,10 +73,12 @@ pub fn Room.join(edit self, client: ClientId, name: Name) fails Refusal {
     fail Refusal { reason: "Someone in that room is already called {name}." }
   }
 
-  @members.push(Member { client, name, waiting_since: @games_begun })
+  @members.push(Member { player, name, waiting_since: @games_begun })
   @tell_everyone("{name} joins. {@roll_call()}")
   if @is_playing() {
-    @tell(client, "A game is under way. You'll be dealt into the next one.")
+    if player is :person(client) {
+      @tell(client, "A game is under way. You'll be dealt into the next one.")
+    }
   } else if @members.size >= min_players {
     @tell_everyone("Once you're all here, anyone may type `start`.")
   }
@@ -85,6 +103,7 @@ pub fn Room.act(edit self, client: ClientId, action: Action) fails Refusal {
     }
     :look => @tell(client, @look(client))
     :walkthrough(step) => @tell(client, @walk_through(step))
+    :bot(name, level) => @admit(:computer(level), name)
   }
 }
 
@@ -115,7 +134,9 @@ fn Room.start(edit self) fails Refusal {
   players = @members.size
   if @is_playing() { fail Refusal { reason: "A game is already under way." } }
   if players < min_players {
-    fail Refusal { reason: "A game needs at least {min_players} players." }
+    fail Refusal {
+      reason: "A game needs at least {min_players} players. Type `bot NAME easy` to add a computer player.",
+    }
   }
 
   @begin(marks.draw(players), Random.bytes(8).load_le64(0))
@@ -125,7 +146,7 @@ fn Room.begin(edit self, truth: Arrangement, seed: u64) {
   // Everyone has a seat of their own, which the game calls by their name.
   claim @members.size == old @members.size
   claim every seat, member in @members {
-    member.client == (old @members)[seat].client
+    member.player == (old @members)[seat].player
       and member.seat == Seat.of(seat)
       and @sitting().names[seat] == (old @members)[seat].name
   }
@@ -133,7 +154,12 @@ fn Room.begin(edit self, truth: Arrangement, seed: u64) {
   opener = @next_opener()
   @games_begun += 1
   @members[opener].waiting_since = @games_begun
-  @latest = Sitting { game: Game(truth, opener, seed), names: @members.map(member => member.name) }
+  @latest = Sitting {
+    game: Game(truth, opener, seed),
+    names: @members.map(member => member.name),
+    levels: @members.map(member => member.level()),
+  }
+
   @members = seated(@members)
   @tell_everyone("\n=== Game {@games_begun} ===")
   @tell_everyone(
@@ -152,9 +178,13 @@ fn seated(members: [Member]) -> List<Member> {
 }
 
 fn views(members: [Member], sitting: Sitting) -> List<Message> {
-  List.filled_by(members.size, seat => Message {
-    to: members[seat].client,
-    text: narration.view(sitting.game, seat, sitting.names),
+  readers(members).map(reader => Message {
+    to: reader.client,
+    text: narration.view(
+      sitting.game,
+      reader.seat else panic("a member has no seat"),
+      sitting.names,
+    ),
   })
 }
 
@@ -200,9 +230,9 @@ fn points_for(seat: Seat?, event: Event) -> Int {
 }
 
 fn prompts(members: [Member], sitting: Sitting) -> List<Message> {
-  members.map(member => Message {
-    to: member.client,
-    text: narration.prompt(sitting.game, member.seat, sitting.names),
+  readers(members).map(reader => Message {
+    to: reader.client,
+    text: narration.prompt(sitting.game, reader.seat, sitting.names),
   })
 }
 
@@ -271,11 +301,20 @@ fn Room.seat_of(self, client: ClientId) -> Seat fails Refusal {
 }
 
 fn Room.position_of(self, client: ClientId) -> Int {
-  @members.find_where(member => member.client == client) else panic("the client isn't in this room")
+  @members.find_where(member => member.player == :person(client))
+    else panic("the client isn't in this room")
 }
 
 fn Room.roll_call(self) -> Text {
-  "In room {@name}: {@members.map(member => member.name).join(", ")}."
+  "In room {@name}: {@members.map(member => member.listing()).join(", ")}."
+}
+
+fn Member.listing(self) -> Text {
+  if @level() is some(level) { "{@name} ({level.name})" } else { @name }
+}
+
+fn Member.level(self) -> Level? {
+  if @player is :computer(level) { level } else { none }
 }
 
 fn Room.tell(edit self, client: ClientId, text: Str) { @unsent.push(Message { to: client, text }) }
@@ -283,5 +322,11 @@ fn Room.tell(edit self, client: ClientId, text: Str) { @unsent.push(Message { to
 fn Room.tell_everyone(edit self, text: Str) { @unsent.append(to_everyone(@members, text)) }
 
 fn to_everyone(members: [Member], text: Str) -> List<Message> {
-  members.map(member => Message { to: member.client, text })
+  readers(members).map(reader => Message { to: reader.client, text })
+}
+
+fn readers(members: [Member]) -> List<Reader> {
+  members.filter_map(member => {
+    if member.player is :person(client) { Reader { client, seat: member.seat } } else { none }
+  })
 }

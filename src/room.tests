@@ -23,14 +23,14 @@ fn room_of(players: Int) -> Room {
 fn Room.make(edit self, move: Move) -> List<Message> {
   now = Clock.monotonic()
   match move {
-    :take_turn(number, color) => for member in copy @members {
-      if member.seat is some(seat) {
+    :take_turn(number, color) => for reader in readers(@members) {
+      if reader.seat is some(seat) {
         game = @sitting().game
         if game.standings[seat] is :called(_) {
-          return @make(:act(Int(member.client), :name(color)))
+          return @make(:act(Int(reader.client), :name(color)))
         }
 
-        if game.phase() == :speaking(seat) { return @make(:act(Int(member.client), :play(number))) }
+        if game.phase() == :speaking(seat) { return @make(:act(Int(reader.client), :play(number))) }
       }
     }
     :act(someone, action) => if @has(someone) {
@@ -50,7 +50,7 @@ fn Room.make(edit self, move: Move) -> List<Message> {
 }
 
 fn Room.has(self, someone: Someone) -> Bool {
-  @members.any(member => member.client == ClientId(someone))
+  @members.any(member => member.player == :person(ClientId(someone)))
 }
 
 fn Room.start_with(edit self, truth: Arrangement, seed: u64) -> List<Message> {
@@ -80,9 +80,8 @@ fn Room.might_be(self, truth: Arrangement) -> Bool {
 // Leaves out what's sent to those who can see the mark at this seat.
 fn Room.unless_seeing(self, seat: Seat, messages: [Message]) -> List<Message> {
   messages.filter(
-    message => not @members.any(
-      member => member.client == message.to and member.seat is some(own) and own != seat
-    )
+    message => not readers(@members)
+      .any(reader => reader.client == message.to and reader.seat is some(own) and own != seat)
   )
 }
 
@@ -159,14 +158,15 @@ test "whoever comes and goes, all hear each event once, and a total is what its 
     events = sitting.game.events[if room.games_begun == games { heard } else { 0 }..]
     news = events.map(event => narration.event(event, sitting.names))
     for member in room.members {
-      expect news_for(member.client, sent) == news
+      :person(client) = member.player else continue
+      expect news_for(client, sent) == news
       for line in news {
         if line.starts_with("{member.name} names ") and line.cut_text("scores ").1 is some(won) {
-          totals[Int(member.client)] += won.first_bytes(1).to_int() else panic("no points")
+          totals[Int(client)] += won.first_bytes(1).to_int() else panic("no points")
         }
       }
 
-      expect member.total == totals[Int(member.client)]
+      expect member.total == totals[Int(client)]
     }
   }
 }
@@ -208,7 +208,7 @@ test "whoever comes and goes, players open games in the order of a line" (
       }
       :game => if line.size >= min_players {
         with Random = dice.loaded([:red, :green, :blue], 0) {
-          _ = room.make(:act(Int(room.members[0].client), :start))
+          _ = room.make(:act(Int(readers(room.members)[0].client), :start))
         }
 
         opener = line.remove(0)

@@ -15,7 +15,7 @@ pub data Outbox { text: Text = "", is_last: Bool = false }
 
 data Client { room: Name? = none, outbox: Outbox = Outbox {} }
 
-// A room lasts only while someone is in it, so the listener's limit on connections bounds both
+// A room lasts only while a person is in it, so the listener's limit on connections bounds both
 // tables.
 pub type State {
   clients: Table<ClientId, Client> = Table(),
@@ -47,8 +47,7 @@ pub fn State.disconnect(edit self, edit tx: Tx, client: ClientId) {
   room_name = copy @clients.at(client).room
   if room_name is some(name) {
     @rooms.at_to_edit(name).leave(client)
-    @deliver(edit tx, name)
-    if @rooms.at(name).is_empty() { @rooms.remove(name) }
+    if @rooms.at(name).has_people() { @deliver(edit tx, name) } else { @rooms.remove(name) }
   }
 
   @clients.remove(client)

@@ -27,11 +27,16 @@ const help = """
   If you're called, you have one try at naming your color. It's worth 1 point,
   and 1 more for each rival who is still in the dark. The rest play on.
 
+  Computer players can make up the numbers. An easy one always plays its first
+  card. A sharp one plays the card that's likely to score the most for it at the
+  next bell. They see no more than you would, and always name the right color.
+
   This server is for people who trust each other. Nothing stops someone from
   joining twice to read their own mark, or from keeping a place they don't use.
 
   Commands:
     join NAME [ROOM]  enter a room
+    bot NAME LEVEL    add a computer player, whose level is easy or sharp
     start             begin a game with everyone in the room
     play NUMBER       play a card from your hand
     name COLOR        name your color, once you've been called

@@ -76,7 +76,7 @@ pub fn request_keeps_seats(edit room: Room, request: Request, now: MonotonicTime
   proved require room.is_playing()
   claim every member in room.members {
     member.seat is none or any before in old room.members {
-      before.client == member.client and before.seat == member.seat
+      before.player == member.player and before.seat == member.seat
     }
   }
 
@@ -104,7 +104,8 @@ spec fn Room.tells_no_more(self, twin: Room, sent: [Message], twin_sent: [Messag
 
 spec fn Room.shows_a_difference(self, twin: Room, client: ClientId) -> Bool {
   @latest is some(sitting) and twin.latest is some(other) and any member in @members {
-    member.client == client and not narration.looks_the_same(sitting.game, other.game, member.seat)
+    member.player == :person(client)
+      and not narration.looks_the_same(sitting.game, other.game, member.seat)
   }
 }
 
@@ -137,7 +138,7 @@ fn Room.change_for(self, request: Request) -> game.Change? {
 fn Room.seat_behind(self, request: Request) -> Seat? {
   match request {
     :leave(client) | :act(client, _) =>
-      @members[try @members.find_where(member => member.client == client)].seat
+      @members[try @members.find_where(member => member.player == :person(client))].seat
     :join(_, _) | :time_out => none
   }
 }
@@ -161,7 +162,7 @@ proof fn report_keeps_secret(room: Room, twin: Room, now: MonotonicTime) {
   prove room.sitting().game.phase() == twin.sitting().game.phase()
   prove next.is_twin_of(other)
   prove next.members.size == room.members.size and every at, member in next.members {
-    member.client == room.members[at].client and member.seat == room.members[at].seat
+    member.player == room.members[at].player and member.seat == room.members[at].seat
   }
 
   prove next.unsent.size == other.unsent.size
@@ -171,8 +172,8 @@ proof fn report_keeps_secret(room: Room, twin: Room, now: MonotonicTime) {
 proof fn prompts_keep_secret(members: [Member], sitting: Sitting, twin: Sitting) {
   require sitting.game.is_twin_of(twin.game), sitting.names == twin.names
   claim if prompts(members, sitting) returns sent and prompts(members, twin) returns other {
-    every at, member in members {
-      if narration.looks_the_same(sitting.game, twin.game, member.seat) { sent[at] == other[at] }
+    every at, reader in readers(members) {
+      if narration.looks_the_same(sitting.game, twin.game, reader.seat) { sent[at] == other[at] }
     }
   }
 
@@ -192,10 +193,8 @@ proof fn prompts_keep_secret(members: [Member], sitting: Sitting, twin: Sitting)
 proof fn views_keep_secret(members: [Member], sitting: Sitting, twin: Sitting) {
   require sitting.game.is_twin_of(twin.game), sitting.names == twin.names
   claim if views(members, sitting) returns sent and views(members, twin) returns other {
-    every seat in 0..members.size {
-      if narration.looks_the_same(sitting.game, twin.game, Seat.of(seat)) {
-        sent[seat] == other[seat]
-      }
+    every at, reader in readers(members) {
+      if narration.looks_the_same(sitting.game, twin.game, reader.seat) { sent[at] == other[at] }
     }
   }
 }
