@@ -21,6 +21,7 @@ pub type Action =
   | look
   | walkthrough(step: Int?)
   | bot(name: Name, level: Level)
+  | dismiss(Name)
 
 // Why a command wasn't carried out, in words for the player who typed it.
 pub data Refusal { reason: Text }
@@ -37,6 +38,7 @@ pub fn parse(line: Str) -> Command fails Refusal {
     ["walkthrough"] => :in_room(:walkthrough(none))
     ["walkthrough", number] => :in_room(:walkthrough(parse_number(number)))
     ["bot", name, level] => :in_room(:bot(parse_name(capitalized(name)), parse_level(level)))
+    ["dismiss", name] => :in_room(:dismiss(parse_name(capitalized(name))))
     ["help"] => :help
     ["quit"] => :quit
     else => fail Refusal { reason: "I don't understand that. Type `help` for the commands." }
@@ -70,6 +72,7 @@ test parse {
   "play 2"           => :in_room(:play(2))
   "Name RED"         => :in_room(:name(:red))
   "bot KAI Sharp"    => :in_room(:bot("Kai", :sharp))
+  "dismiss kai"      => :in_room(:dismiss("Kai"))
   "quit"             => :quit
 }
 
@@ -81,4 +84,5 @@ test "a name is short and plain" {
   expect parse("join {name}") fails Refusal { .. }
   expect parse("join ann {name}") fails Refusal { .. }
   expect parse("bot {name} easy") fails Refusal { .. }
+  expect parse("dismiss {name}") fails Refusal { .. }
 }

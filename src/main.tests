@@ -454,3 +454,34 @@ test "a room ends with its last person, even in the middle of a game" with scena
     expect send("Bo", "look") == "In room lagoon: Bo.\n"
   })
 }
+
+test "a computer player is dismissed between games, and its total goes with it" with scenarios {
+  with_server(() => {
+    join(["Ann"])
+    _ = send("Ann", "bot kai sharp\nbot lea easy")
+    expect number_for("Kai", "Running totals: ", play_alone()) > 0
+
+    _ = send("Ann", "start\nbot max easy")
+    expect send("Ann", "dismiss kai") == "Wait until the game is over.\n"
+    expect send("Ann", "dismiss max") == "Wait until the game is over.\n"
+    expect send("Ann", "dismiss ann") == "There's no computer player called Ann here.\n"
+    expect send("Ann", "dismiss zed") == "There's no computer player called Zed here.\n"
+
+    _ = finish_game(["Ann"], ["red"])
+    expect send("Ann", "dismiss kai") == "Kai leaves.\n"
+    expect send("Ann", "dismiss kai") == "There's no computer player called Kai here.\n"
+    _ = send("Ann", "bot kai easy")
+    seen = send("Ann", "look")
+    expect seen.starts_with("In room lagoon: Ann, Lea (easy), Max (easy), Kai (easy).\n")
+    expect number_for("Kai", "Running totals: ", seen) == 0
+  })
+}
+
+test "the help explains computer players" with scenarios {
+  with_server(() => {
+    help = send("Ann", "help")
+    expect ["bot NAME LEVEL", "dismiss NAME", "An easy one", "A sharp one"].all(
+      words => help.contains(words)
+    )
+  })
+}

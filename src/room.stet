@@ -84,8 +84,17 @@ fn Room.admit(edit self, player: Player, name: Name) fails Refusal {
   }
 }
 
-pub fn Room.leave(edit self, client: ClientId) {
-  member = @members.remove(@position_of(client))
+pub fn Room.leave(edit self, client: ClientId) { @remove(@position_of(client)) }
+
+fn Room.dismiss(edit self, name: Name) fails Refusal {
+  position = @members.find_where(member => member.name == name and member.player is :computer(_))
+    else fail Refusal { reason: "There's no computer player called {name} here." }
+  if @is_playing() { fail Refusal { reason: "Wait until the game is over." } }
+  @remove(position)
+}
+
+fn Room.remove(edit self, position: Int) {
+  member = @members.remove(position)
   @tell_everyone("{member.name} leaves.")
   if member.seat is some(seat) and edit @latest is some(sitting) { sitting.game.leave(seat) }
 }
@@ -104,6 +113,7 @@ pub fn Room.act(edit self, client: ClientId, action: Action) fails Refusal {
     :look => @tell(client, @look(client))
     :walkthrough(step) => @tell(client, @walk_through(step))
     :bot(name, level) => @admit(:computer(level), name)
+    :dismiss(name) => @dismiss(name)
   }
 }
 

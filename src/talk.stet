@@ -37,6 +37,7 @@ const help = """
   Commands:
     join NAME [ROOM]  enter a room
     bot NAME LEVEL    add a computer player, whose level is easy or sharp
+    dismiss NAME      send a computer player away, between games
     start             begin a game with everyone in the room
     play NUMBER       play a card from your hand
     name COLOR        name your color, once you've been called
