@@ -485,3 +485,43 @@ test "the help explains computer players" with scenarios {
     )
   })
 }
+
+const five_bots = "bot kai sharp\nbot lea easy\nbot max sharp\nbot ned easy\nbot oz sharp"
+const room_is_full = "That room is full. Type `join NAME ROOM` to use another.\n"
+
+test "the last computer player makes way for a person, but only between games" with scenarios {
+  with_server(() => {
+    join(["Ann"])
+    _ = send("Ann", five_bots)
+    expect send("Ann", "bot pia easy") == room_is_full
+    expect send("Bo", "join kai").ends_with("Someone in that room is already called Kai.\n")
+    expect send("Bo", "join oz") == "Someone in that room is already called Oz.\n"
+    expect send("Ann", "look").ends_with("Ned (easy), Oz (sharp).\n")
+
+    arrival = send("Bo", "join bo")
+    expect arrival.starts_with(
+      "Bo joins. In room lagoon: Ann, Kai (sharp), Lea (easy), Max (sharp), Ned (easy), Bo.\n"
+    )
+    expect receive("Ann") == "Oz leaves.\n{arrival}"
+
+    _ = send("Ann", "start")
+    expect send("Cy", "join cy").ends_with(room_is_full)
+    expect receive("Ann") == ""
+
+    _ = finish_game(["Ann", "Bo"], ["red", "red"])
+    expect send("Cy", "join cy").starts_with("Cy joins.")
+    expect receive("Ann").starts_with("Ned leaves.\nCy joins.")
+  })
+}
+
+test "when many people ask at once, each computer player makes way for one of them" with scenarios {
+  with_server(() => {
+    join(["Ann"])
+    _ = send("Ann", five_bots)
+    crowd = simulate(only: [], () => tasks.map_index(7, i => send("crowd{i}", "join p{i}")))
+    expect crowd.count(reply => reply.contains(" joins.")) == 5
+    expect crowd.count(reply => reply.ends_with(room_is_full)) == 2
+    expect receive("Ann").lines().filter(line => line.ends_with(" leaves."))
+      == ["Oz leaves.", "Ned leaves.", "Max leaves.", "Lea leaves.", "Kai leaves."]
+  })
+}

@@ -65,7 +65,8 @@ pub fn Room.join(edit self, client: ClientId, name: Name) fails Refusal {
 }
 
 fn Room.admit(edit self, player: Player, name: Name) fails Refusal {
-  if @members.size >= max_players {
+  displaced = @making_way_for(player)
+  if @members.size >= max_players and displaced is none {
     fail Refusal { reason: "That room is full. Type `join NAME ROOM` to use another." }
   }
 
@@ -73,6 +74,7 @@ fn Room.admit(edit self, player: Player, name: Name) fails Refusal {
     fail Refusal { reason: "Someone in that room is already called {name}." }
   }
 
+  if displaced is some(position) { @remove(position) }
   @members.push(Member { player, name, waiting_since: @games_begun })
   @tell_everyone("{name} joins. {@roll_call()}")
   if @is_playing() {
@@ -82,6 +84,13 @@ fn Room.admit(edit self, player: Player, name: Name) fails Refusal {
   } else if @members.size >= min_players {
     @tell_everyone("Once you're all here, anyone may type `start`.")
   }
+}
+
+// Between games, a person takes the place in a full room of the computer player that was added
+// last.
+fn Room.making_way_for(self, newcomer: Player) -> Int? {
+  if newcomer is :computer(_) or @members.size < max_players or @is_playing() { return none }
+  @members.find_last_where(member => member.player is :computer(_))
 }
 
 pub fn Room.leave(edit self, client: ClientId) { @remove(@position_of(client)) }
