@@ -525,3 +525,17 @@ test "when many people ask at once, each computer player makes way for one of th
       == ["Oz leaves.", "Ned leaves.", "Max leaves.", "Lea leaves.", "Kai leaves."]
   })
 }
+
+test "a person's time starts at their own prompt, after the computer players have moved"
+    with scenarios {
+  with_server(() => {
+    join(["Ann"])
+    _ = send("Ann", "bot kai sharp\nbot lea easy\nstart")
+    wait(4m)
+    expect send("Ann", "play 1").contains("Round 1. Ann says:")
+    wait(5m - 2s)
+    expect receive("Ann") == ""
+    wait(3s)  // Deadlines are checked once a second.
+    expect receive("Ann").starts_with("Time's up")
+  })
+}

@@ -13,9 +13,18 @@ type Move = take_turn(CardNumber, Color) | act(Someone, Action) | come_or_go(Som
 type Moves = List<Move> where it.size <= 12
 type Truth = List<Color> where min_players <= it.size <= max_players
 
-fn room_of(players: Int) -> Room {
+fn room_of(players: Int) -> Room { room_with(List.filled(players, none)) }
+
+// Each place has a computer player of this level, or else a person.
+fn room_with(levels: [Level?]) -> Room {
   var room = Room("reef", move_time)
-  for at in 0..players { room.join(ClientId(at), people[at]) }
+  for at, level in levels {
+    room.admit(
+      if level is some(chosen) { :computer(chosen) } else { :person(ClientId(at)) },
+      people[at],
+    )
+  }
+
   room
 }
 
@@ -54,7 +63,7 @@ fn Room.has(self, someone: Someone) -> Bool {
 }
 
 fn Room.start_with(edit self, truth: Arrangement, seed: u64) -> List<Message> {
-  with Random = dice.loaded(truth, seed) { @make(:act(0, :start)) }
+  with Random = dice.loaded(truth, seed) { @make(:act(Int(readers(@members)[0].client), :start)) }
 }
 
 const every_action: List<Action> = [
@@ -70,11 +79,28 @@ const every_action: List<Action> = [
   :play(2),
   :play(3),
   :play(4),
+  :bot("Kai", :sharp),
+  :dismiss("Bo"),
 ]
 
 // Is this room's game still going, with these marks among those that fit all that's been heard?
 fn Room.might_be(self, truth: Arrangement) -> Bool {
   @is_playing() and @sitting().game.island.knowledge.possible.has(truth)
+}
+
+// Do the twin's marks still fit, and has each sharp player played the same card in both rooms?
+fn Room.is_heard_like(self, twin: Room, twin_truth: Arrangement) -> Bool {
+  if not @might_be(twin_truth) { return false }
+  for at, event in @sitting().game.events {
+    if event is :said(_, speaker, statement)
+        and @sitting().levels[speaker] == :sharp
+        and twin.sitting().game.events.get(at) is some(:said(_, _, other))
+        and statement.card != other.card {
+      return false
+    }
+  }
+
+  true
 }
 
 // Leaves out what's sent to those who can see the mark at this seat.
@@ -94,26 +120,61 @@ test "nothing that a player or a watcher is sent gives a mark away" (
   is_next_color: Bool,
   moves: Moves,
 ) {
+  expect_secrecy(
+    List.filled(truth.size, none),
+    truth,
+    seed,
+    any_seat % truth.size,
+    is_next_color,
+    moves,
+  )
+}
+
+// Nor when the others are computer players, as long as the sharp ones are heard to play the same
+// cards.
+test "computer players give no mark away" (
+  seating: [Level?; 6],
+  truth: Truth,
+  seed: u64,
+  any_seat: Seat,
+  is_next_color: Bool,
+  moves: Moves,
+) {
   seat = any_seat % truth.size
+  levels = List.filled_by(truth.size, at => if at == seat { none } else { seating[at] })
+  expect_secrecy(levels, truth, seed, seat, is_next_color, moves)
+}
+
+fn expect_secrecy(
+  levels: [Level?],
+  truth: Arrangement,
+  seed: u64,
+  seat: Seat,
+  is_next_color: Bool,
+  moves: [Move],
+) {
   color = Color.all[(Int(truth[seat]) + if is_next_color { 1 } else { 2 }) % 3]
   other_truth = marks.recolored(truth, seat, color)
-  var room = room_of(truth.size), twin = room_of(truth.size)
+  var room = room_with(levels), twin = room_with(levels)
   opening = room.start_with(truth, seed)
   twin_opening = twin.start_with(other_truth, seed)
+
+  // A computer player that opens has already been heard.
+  if levels[0] is not none and not room.is_heard_like(twin, other_truth) { return }
   expect room.unless_seeing(seat, opening) == twin.unless_seeing(seat, twin_opening)
 
   for move in [:come_or_go(max_players)] + moves {
     sent = room.make(move)
     twin_sent = twin.make(move)
-    if not room.might_be(other_truth) { return }
+    if not room.is_heard_like(twin, other_truth) { return }
     expect room.unless_seeing(seat, sent) == twin.unless_seeing(seat, twin_sent)
 
-    for someone in [seat, max_players] {
+    for someone in [Int(seat), max_players] {
       for action in every_action {
         var tried = copy room, twin_tried = copy twin
         reply = tried.make(:act(someone, action))
         twin_reply = twin_tried.make(:act(someone, action))
-        if tried.might_be(other_truth) {
+        if tried.is_heard_like(twin_tried, other_truth) {
           expect tried.unless_seeing(seat, reply) == twin_tried.unless_seeing(seat, twin_reply)
         }
       }
@@ -224,4 +285,76 @@ test "the running totals go from the highest down, and ties keep their order" {
   var room = room_of(4)
   for at, total in [2, 5, 0, 2] { room.members[at].total = total }
   expect room.totals() == "Running totals: Bo 5, Ann 2, Di 2, Cy 0."
+}
+
+fn texts_for(someone: Someone, messages: [Message]) -> List<Text> {
+  messages.filter(message => message.to == ClientId(someone)).map(message => message.text)
+}
+
+// Ann, Kai and Lea are green, red and green, and Di is watching. Lea is a computer player, and so
+// is Kai if he has a level. Returns the room, and what's sent when Ann opens by saying that she and
+// Lea wear the same color.
+fn after_ann_and_lea_are_called(kai: Level?) -> (Room, List<Message>) {
+  for seed in 0..100 {
+    var room = room_of(1)
+    room.admit(if kai is some(level) { :computer(level) } else { :person(ClientId(1)) }, "Kai")
+    room.act(ClientId(0), :bot("Lea", :sharp))
+    _ = room.start_with([:green, :red, :green], u64(seed))
+    _ = room.make(:come_or_go(3))
+    at = room.sitting().game.hand_shown_to(0).find_where(sides => sides[0].card == :alike(0, 2))
+      else continue
+    sent = room.make(:act(0, :play(at + 1)))
+    return (room, sent)
+  }
+
+  panic("Ann is never dealt that card")
+}
+
+test "a computer player names its color before any person is prompted" {
+  (_, sent) = after_ann_and_lea_are_called(each(none, some(Level.easy), some(Level.sharp)))
+  news: List<Text> = [
+    "\nRound 1. Ann says: \"Ann and Lea wear the same color.\"",
+    "The bell rings. Ann and Lea could now be certain. Still in the dark: Kai.",
+    "Lea names green, and scores 2 points!",
+  ]
+  expect texts_for(0, sent)
+    == news + ["You're called! You see: Kai is red, Lea is green.\nType `name COLOR` for 2 points."]
+  expect texts_for(3, sent) == news + ["Waiting for Ann to name a color."]
+}
+
+test "once no person has a move left, the computer players finish the game at once" {
+  var room = after_ann_and_lea_are_called(each(Level.all)).0
+  heard =
+    texts_for(3, room.make(each(Move.act(0, :name(:green)), :time_out, :come_or_go(0)))).join("\n")
+  expect [
+    "Round 2. Kai says:",
+    "Kai names red, and scores 1 point!",
+    "=== Walkthrough ===",
+    "Game over.",
+  ].all(words => heard.contains(words))
+  expect not heard.contains("Waiting for") and not room.is_playing()
+}
+
+test "whoever acts, leaves or runs out of time, a game only waits for people" (
+  seating: [Level?; 5],
+  truth: Truth,
+  seed: u64,
+  moves: Moves,
+) {
+  var room = room_with([none] + seating[..truth.size - 1])
+  var sent = room.start_with(truth, seed)
+  for move in moves + [:take_turn(1, :red), :time_out] {
+    for message in sent {
+      line = message.text.lines().last_where(line => line.starts_with("Waiting for ")) else continue
+      for seat, name in room.sitting().names {
+        expect room.sitting().levels[seat] is none
+          or not line.words().any(word => word.trim_suffix(",") == name)
+      }
+    }
+
+    // A game that's still going has a person in it who can move it on.
+    var tried = copy room
+    expect not room.is_playing() or not tried.make(:take_turn(1, :red)).is_empty()
+    sent = room.make(move)
+  }
 }
