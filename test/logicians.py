@@ -3,7 +3,8 @@
 
 Each bot is a perfect logician that has only the words it was sent. It works out for itself who
 should be called at each ring of the bell, and what its own color is. So this checks the wording of
-the cards and the announcements, as well as the logic behind them.
+the cards and the announcements, as well as the logic behind them. These bots join as people do, and
+some rooms have the server's own computer players as well.
 """
 import asyncio
 import itertools
@@ -83,7 +84,7 @@ def scores_in(line):
     return [(name, int(points)) for name, points in re.findall(r"(\w+) (\d+)", line)]
 
 
-async def play_game(reader, writer, seat, players):
+async def play_game(reader, writer, seat, players, people):
     """Returns everyone's points, and the running totals in the order that the server gives them."""
     me = NAMES[seat]
     worlds = list(itertools.product(COLORS, repeat=players))
@@ -123,6 +124,8 @@ async def play_game(reader, writer, seat, players):
         elif line.startswith("Type `name COLOR`"):
             [color] = mine
             writer.write(f"name {color}\n".encode())
+        elif line.startswith("Waiting for "):
+            assert names_in(line) <= set(NAMES[:people]), line
         elif " names " in line:
             name, color, won = re.match(r"(\w+) names (\w+), and scores (\d) point", line).groups()
             assert name not in points and int(won) == stake, line
@@ -139,18 +142,23 @@ async def play_game(reader, writer, seat, players):
             return points, scores_in(line)
 
 
-async def play_room(port, room, players):
+async def play_room(port, room, players, levels=()):
+    """The last seats go to computer players of these levels."""
+    people = players - len(levels)
     clients = []
-    for name in NAMES[:players]:
+    for name in NAMES[:people]:
         reader, writer = await asyncio.open_connection("127.0.0.1", port)
         writer.write(f"join {name} room{room}\r\n".encode())
         await reader.readuntil(f"{name} joins.".encode())
         clients.append((reader, writer))
 
+    for name, level in zip(NAMES[people:], levels):
+        clients[0][1].write(f"bot {name} {level}\n".encode())
+
     totals = Counter()
     for _ in range(GAMES_PER_ROOM):
         clients[0][1].write(b"start\n")
-        games = [play_game(*client, seat, players) for seat, client in enumerate(clients)]
+        games = [play_game(*client, seat, players, people) for seat, client in enumerate(clients)]
         [(points, ranking), *others] = await asyncio.gather(*games)
         assert all(other == (points, ranking) for other in others)
         totals.update(points)
@@ -163,7 +171,30 @@ async def play_room(port, room, players):
 
 async def play_rooms(port):
     rooms = [play_room(port, room, 3 + room % 4) for room in range(ROOMS)]
+    for room in range(ROOMS):
+        players = 3 + room % 4
+        levels = random.choices(["easy", "sharp"], k=random.randrange(1, players))
+        rooms.append(play_room(port, ROOMS + room, players, levels))
     await asyncio.wait_for(asyncio.gather(*rooms), 120)
+
+
+async def slowest_reply_among_five_computers(port):
+    """Ann is the only person. Her last move in each game has the others finish it."""
+    reader, writer = await asyncio.open_connection("127.0.0.1", port)
+    writer.write(("join ann alone\n" + "".join(f"bot {name} sharp\n" for name in NAMES[1:])).encode())
+    answers = {b"Type `play": b"play 1\n", b"Type `name": b"name red\n", b"Type `start": b"start\n"}
+    answer, games, slowest = b"start\n", 0, 0
+    while games < 30:
+        began = time.monotonic()
+        writer.write(answer)
+        answer = None
+        while not answer:
+            line = await reader.readuntil()
+            answer = next((answers[prompt] for prompt in answers if line.startswith(prompt)), None)
+        slowest = max(slowest, time.monotonic() - began)
+        games += answer == b"start\n"
+    writer.close()
+    return slowest
 
 
 def main():
@@ -174,7 +205,10 @@ def main():
         assert server.stdout.readline().startswith(b"listening on")
         began = time.monotonic()
         asyncio.run(play_rooms(port))
-        print(f"played {ROOMS * GAMES_PER_ROOM} games in {time.monotonic() - began:.1f} s")
+        print(f"played {2 * ROOMS * GAMES_PER_ROOM} games in {time.monotonic() - began:.1f} s")
+        slowest = asyncio.run(asyncio.wait_for(slowest_reply_among_five_computers(port), 120))
+        print(f"five sharp computer players took {slowest * 1000:.0f} ms at most")
+        assert slowest < 0.5
     finally:
         server.terminate()
     assert server.wait(10) == 0
