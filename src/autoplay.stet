@@ -4,11 +4,34 @@ part of game
 
 // Goes on until the game is over, or is waiting only for people.
 pub fn Game.move_computers(edit self, levels: [Level?]) {
+  claim not @is_waiting_for_a_computer(levels)
+
+  // No person wins points, and none who is called loses their try.
+  claim every seat, before in old @standings {
+    if levels.get(seat) is some(none) {
+      @standings[seat] == before or (before is :wondering and @standings[seat].points() == 0)
+    }
+  }
+
   while @next_computer(levels) is some((seat, level)) { @move_computer(seat, level) }
+}
+
+pub spec fn Game.is_waiting_for_a_computer(self, levels: [Level?]) -> Bool {
+  any seat, standing in @standings {
+    levels.get(seat) is some(some(_))
+      and (standing is :called(_) or (@phase() is :speaking(speaker) and speaker == seat))
+  }
 }
 
 // The first computer player, in the order of the seats, that the game is waiting for.
 fn Game.next_computer(self, levels: [Level?]) -> (Seat, Level)? {
+  claim (result is not none) == @is_waiting_for_a_computer(levels)
+  claim if result is some((seat, level)) {
+    levels[seat] == level
+      and @is_waiting_for(seat)
+      and every earlier in 0..seat { levels[earlier] is none or not @is_waiting_for(earlier) }
+  }
+
   for seat in 0..@standings.size {
     if levels[seat] is some(level) and @is_waiting_for(seat) { return (seat, level) }
   }
@@ -21,7 +44,20 @@ fn Game.is_waiting_for(self, seat: Seat) -> Bool {
 }
 
 fn Game.move_computer(edit self, seat: Seat, level: Level) {
+  // One who is called names its true color, and so wins the stake.
+  claim if (old @standings)[seat] is :called(stake) { @standings[seat] == :finished(stake) }
+
+  // Nobody else wins points, and nobody else who is called loses their try.
+  claim every player, before in old @standings {
+    if player != seat or before is not :called(_) {
+      @standings[player] == before or (before is :wondering and @standings[player].points() == 0)
+    }
+  }
+
+  claim @events.size > old @events.size
+
   outlook = @outlook_of(seat)
+  prove marks.supposing(outlook.view, @island.true_marks()[seat]) == @island.true_marks()
   {
     if @standings[seat] is :called(_) {
       @name(seat, outlook.own_color())

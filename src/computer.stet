@@ -1,7 +1,7 @@
 // How a computer player chooses its moves. It's given an outlook and never the game, so nothing
 // here can reach its own mark or anyone else's hand.
 import ./cards { Card }
-import ./knowledge { Knowledge }
+import ./knowledge { Knowledge, is_certain }
 import ./marks { Arrangement, Color, Seat, View }
 
 pub type Level = easy | sharp
@@ -17,6 +17,22 @@ pub data Outlook {
 
 // Returns the number of a card in the hand, counting from 1.
 pub fn Outlook.choose_card(self, level: Level) -> Int {
+  claim if level is :easy { result == 1 }
+  claim if not @hand.is_empty() { 1 <= result <= @hand.size }
+
+  // No card is worth more, none that's worth as much calls fewer rivals, and none that ties on both
+  // has a lower number.
+  claim if level is :sharp {
+    every at, card in @hand {
+      chosen = @hand[result - 1]
+      @worth(card) <= @worth(chosen)
+        and if @worth(card) == @worth(chosen) {
+          @rivals_called(card) > @rivals_called(chosen)
+            or (@rivals_called(card) == @rivals_called(chosen) and at >= result - 1)
+        }
+    }
+  }
+
   match level {
     :easy => 1
     :sharp => {
@@ -28,6 +44,10 @@ pub fn Outlook.choose_card(self, level: Level) -> Int {
 
 // The color of a player who is certain.
 pub fn Outlook.own_color(self) -> Color {
+  claim every color: Color {
+    if @known.possible.has(marks.supposing(@view, color)) { result == color }
+  }
+
   [color] = @open_colors() else panic("the player isn't certain")
   color
 }
@@ -41,7 +61,7 @@ fn Outlook.open_colors(self) -> List<Color> {
 fn Outlook.worth(self, card: Card) -> Int {
   @open_colors().sum(color => {
     certain = @bell_after(card, marks.supposing(@view, color))
-    if certain[@seat] { 1 + certain.count(is_certain => not is_certain) } else { 0 }
+    if certain[@seat] { 1 + certain.count(is_sure => not is_sure) } else { 0 }
   })
 }
 
@@ -57,6 +77,13 @@ fn Outlook.rivals_called(self, card: Card) -> Int {
 
 // Says for each seat whether it would be certain after the card, if the marks were these.
 fn Outlook.bell_after(self, card: Card, supposed: Arrangement) -> List<Bool> {
+  // It's judged as the real bell is.
+  spec history = @known.history + [:said(@seat, card.true_side(supposed))]
+  claim result.size == @known.players
+  claim every seat in 0..result.size {
+    result[seat] == is_certain(@known.players, history, supposed, seat)
+  }
+
   var known = copy @known
   known.learn(:said(@seat, card.true_side(supposed)))
   known.who_is_certain(supposed)

@@ -90,8 +90,8 @@ pub type Game {
   claim every method {
     @island.knowledge.possible.size <= old @island.knowledge.possible.size
   }
-  // Only naming a color wins points.
-  claim every method except [name, settle] {
+  // Only naming a color wins points. The computer players' moves have claims of their own for that.
+  claim every method except [name, settle, move_computer, move_computers] {
     every seat, standing in @standings {
       standing is not :finished(_)
         or standing == :finished(0)
