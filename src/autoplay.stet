@@ -5,6 +5,7 @@ part of game
 // Goes on until the game is over, or is waiting only for people.
 pub fn Game.move_computers(edit self, levels: [Level?]) {
   claim not @is_waiting_for_a_computer(levels)
+  claim terminates
 
   // No person wins points, and none who is called loses their try.
   claim every seat, before in old @standings {
@@ -13,7 +14,11 @@ pub fn Game.move_computers(edit self, levels: [Level?]) {
     }
   }
 
-  while @next_computer(levels) is some((seat, level)) { @move_computer(seat, level) }
+  while @next_computer(levels) is some((seat, level)) {
+    decreases (if @is_dealt() { 0 } else { 1 }, @distance(), @called_count())
+
+    @move_computer(seat, level)
+  }
 }
 
 pub spec fn Game.is_waiting_for_a_computer(self, levels: [Level?]) -> Bool {
@@ -39,6 +44,8 @@ fn Game.next_computer(self, levels: [Level?]) -> (Seat, Level)? {
   none
 }
 
+spec fn Game.called_count(self) -> Int { @standings.count(standing => standing is :called(_)) }
+
 fn Game.is_waiting_for(self, seat: Seat) -> Bool {
   @standings[seat] is :called(_) or @phase() == :speaking(seat)
 }
@@ -54,7 +61,12 @@ fn Game.move_computer(edit self, seat: Seat, level: Level) {
     }
   }
 
-  claim @events.size > old @events.size
+  // The move brings the game nearer its end.
+  claim @events.size > old @events.size and @is_dealt()
+  claim if (old self).is_dealt() { @distance() <= (old self).distance() }
+  claim if (old self).is_dealt() {
+    @distance() < (old self).distance() or @called_count() < (old self).called_count()
+  }
 
   outlook = @outlook_of(seat)
   prove marks.supposing(outlook.view, @island.true_marks()[seat]) == @island.true_marks()
@@ -65,6 +77,8 @@ fn Game.move_computer(edit self, seat: Seat, level: Level) {
       @play(seat, outlook.choose_card(level))
     }
   } catch _ {
+    // With the hands dealt, a move that the game is waiting for is never refused.
+    prove not ((old self).is_dealt() and (old self).is_waiting_for(seat))
     panic("a computer player's move was refused")
   }
 }

@@ -52,6 +52,9 @@ pub fn Room.has_people(self) -> Bool { @members.any(member => member.player is :
 // their moves first, so only people are prompted. The time for a move starts when its prompt is
 // taken.
 pub fn Room.take_messages(edit self, now: MonotonicTime) -> List<Message> {
+  // Whatever has happened, the game is never left waiting for a computer player.
+  claim if @latest is some(sitting) { not sitting.game.is_waiting_for_a_computer(sitting.levels) }
+
   if edit @latest is some(sitting) {
     sitting.game.move_computers(sitting.levels)
     @report(now)
@@ -65,6 +68,12 @@ pub fn Room.join(edit self, client: ClientId, name: Name) fails Refusal {
 }
 
 fn Room.admit(edit self, player: Player, name: Name) fails Refusal {
+  // A refusal removes nobody. No person is ever removed, and nobody is during a game.
+  claim if fails { identical(self, old self) }
+  claim every member in old @members {
+    @members.has(member) or (member.player is :computer(_) and not (old self).is_playing())
+  }
+
   displaced = @making_way_for(player)
   if @members.size >= max_players and displaced is none {
     fail Refusal { reason: "That room is full. Type `join NAME ROOM` to use another." }
@@ -168,6 +177,7 @@ fn Room.begin(edit self, truth: Arrangement, seed: u64) {
     member.player == (old @members)[seat].player
       and member.seat == Seat.of(seat)
       and @sitting().names[seat] == (old @members)[seat].name
+      and @sitting().levels[seat] == (old @members)[seat].level()
   }
 
   opener = @next_opener()
