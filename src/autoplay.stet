@@ -6,6 +6,7 @@ part of game
 pub fn Game.move_computers(edit self, levels: [Level?]) {
   claim not @is_waiting_for_a_computer(levels)
   claim terminates
+  claim leads_to(old self, levels, self)
 
   // No person wins points, and none who is called loses their try.
   claim every seat, before in old @standings {
@@ -15,6 +16,10 @@ pub fn Game.move_computers(edit self, levels: [Level?]) {
   }
 
   while @next_computer(levels) is some((seat, level)) {
+    invariant every end: Game {
+      if leads_to(self, levels, end) { leads_to(old self, levels, end) }
+    }
+
     decreases (if @is_dealt() { 0 } else { 1 }, @distance(), @called_count())
 
     @move_computer(seat, level)
@@ -60,6 +65,12 @@ fn Game.move_computer(edit self, seat: Seat, level: Level) {
       @standings[player] == before or (before is :wondering and @standings[player].points() == 0)
     }
   }
+
+  // It's a move that a person could have made, so all that's proved of those holds of it too.
+  claim change_made(old self, seat, level) is some(change)
+    and outcome_of(old self, change) is some(outcome)
+    and outcome.refusal is none
+    and identical(outcome.game, self)
 
   // The move brings the game nearer its end.
   claim @events.size > old @events.size and @is_dealt()

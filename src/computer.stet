@@ -19,6 +19,7 @@ pub data Outlook {
 pub fn Outlook.choose_card(self, level: Level) -> Int {
   claim if level is :easy { result == 1 }
   claim if not @hand.is_empty() { 1 <= result <= @hand.size }
+  claim every earlier in 0..result - 1 { @hand[earlier] != @hand[result - 1] }
 
   // No card is worth more, none that's worth as much calls fewer rivals, and none that ties on both
   // has a lower number.

@@ -1,5 +1,5 @@
 // One game: whose turn it is, what's in each hand, and who has scored.
-part autoplay, ending, secrecy/game
+part autoplay, ending, secrecy/computers, secrecy/game
 
 import random
 import ./cards { Card, Statement }

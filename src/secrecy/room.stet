@@ -6,6 +6,8 @@ part of room
 pub type Request = join(ClientId, Name) | leave(ClientId) | act(ClientId, Action) | time_out
 
 // Whatever marks a game begins with, the rooms are twins, and tell nobody more than they can see.
+// If a computer player opens, that holds as it does after a request, since its card is heard at
+// once.
 pub fn opening_keeps_secret(
   take room: Room,
   truth: Arrangement,
@@ -24,14 +26,20 @@ pub fn opening_keeps_secret(
   proof views_keep_secret(room.members, room.sitting(), twin.sitting())
   prove room.tells_no_more(twin, room.unsent, twin.unsent)
   prove room.is_playing()
-  proof report_keeps_secret(room, twin, now)
+  spec is_opened_by_person =
+    not room.sitting().game.is_waiting_for_a_computer(room.sitting().levels)
+  proof delivery_keeps_secret(room, twin, now)
   sent = room.take_messages(now)
   twin_sent = twin.take_messages(now)
-  proof_only(room.is_twin_of(twin) and room.tells_no_more(twin, sent, twin_sent))
+  proof_only(
+    if is_opened_by_person or room.is_still_hiding(twin) {
+      room.is_twin_of(twin) and room.tells_no_more(twin, sent, twin_sent)
+    }
+  )
 }
 
-// Twins refuse a request in the same words. As long as the game goes on, and both sets of marks fit
-// what's been heard, they also stay twins, and tell nobody more than they can see.
+// Twins refuse a request in the same words. As long as nothing that's heard parts them,
+// they also stay twins, and tell nobody more than they can see.
 pub fn request_keeps_secret(
   edit room: Room,
   edit twin: Room,
@@ -59,12 +67,12 @@ pub fn request_keeps_secret(
   spec is_hidden = room.is_playing() and room.sitting().game.might_be(twin.sitting().game)
   prove if is_hidden { room.is_twin_of(twin) }
   prove if is_hidden { room.tells_no_more(twin, room.unsent, twin.unsent) }
-  proof report_keeps_secret(room, twin, now)
+  proof delivery_keeps_secret(room, twin, now)
   sent = room.take_messages(now)
   twin_sent = twin.take_messages(now)
   proof_only(
     refusal == twin_refusal
-      and if room.is_playing() and room.sitting().game.might_be(twin.sitting().game) {
+      and if room.is_still_hiding(twin) {
         room.is_twin_of(twin) and room.tells_no_more(twin, sent, twin_sent)
       }
   )
@@ -91,6 +99,16 @@ spec fn Room.is_twin_of(self, other: Room) -> Bool {
     and sitting.game.is_twin_of(twin.game)
     and identical(sitting, Sitting { ..twin, game: sitting.game })
     and identical(self, Room { ..other, latest: @latest, unsent: @unsent })
+}
+
+// Is the game still going, with both sets of marks fitting what's been heard, and with any sharp
+// computer players having played the same cards in both?
+spec fn Room.is_still_hiding(self, twin: Room) -> Bool {
+  @latest is some(sitting)
+    and twin.latest is some(other)
+    and sitting.game.phase() is not :over
+    and sitting.game.might_be(other.game)
+    and sitting.game.has_same_sharp_cards(other.game, sitting.levels)
 }
 
 // Do both rooms write to the same clients in the same order, and in the same words to everyone who
@@ -141,6 +159,59 @@ fn Room.seat_behind(self, request: Request) -> Seat? {
       @members[try @members.find_where(member => member.player == :person(client))].seat
     :join(_, _) | :time_out => none
   }
+}
+
+fn delivered(take room: Room, now: MonotonicTime) -> (Room, List<Message>)? {
+  sent = room.take_messages(now)
+  (room, sent)
+}
+
+fn after_computers(take room: Room) -> Room? {
+  edit sitting = room.sitting()
+  sitting.game.move_computers(sitting.levels)
+  room
+}
+
+proof fn delivery_keeps_secret(room: Room, twin: Room, now: MonotonicTime) {
+  require room.latest is not none, twin.latest is not none
+
+  spec is_hidden = room.is_playing() and room.sitting().game.might_be(twin.sitting().game)
+  spec are_alike = room.is_twin_of(twin) and room.tells_no_more(twin, room.unsent, twin.unsent)
+  spec is_still = not room.sitting().game.is_waiting_for_a_computer(room.sitting().levels)
+  claim if (are_alike or not is_hidden)
+      and delivered(room, now) is some((next, sent))
+      and delivered(twin, now) is some((other, other_sent))
+      and (next.is_still_hiding(other) or (are_alike and room.is_playing() and is_still)) {
+    next.is_twin_of(other) and next.tells_no_more(other, sent, other_sent)
+  }
+
+  if is_hidden and not are_alike { return }
+  moved = after_computers(room) else return
+  twin_moved = after_computers(twin) else return
+  levels = room.sitting().levels
+  game.only_adds(room.sitting().game, levels, moved.sitting().game)
+  game.only_adds(twin.sitting().game, twin.sitting().levels, twin_moved.sitting().game)
+  if are_alike and room.is_playing() and is_still {
+    prove room.sitting().game.phase() == twin.sitting().game.phase()
+    prove not twin.sitting().game.is_waiting_for_a_computer(levels)
+    prove identical(moved, room) and identical(twin_moved, twin)
+  } else if moved.is_still_hiding(twin_moved) {
+    prove is_hidden
+    game.computers_keep_secret(
+      room.sitting().game,
+      twin.sitting().game,
+      levels,
+      moved.sitting().game,
+      twin_moved.sitting().game,
+    )
+  } else {
+    return
+  }
+
+  prove moved.is_twin_of(twin_moved)
+  prove moved.tells_no_more(twin_moved, moved.unsent, twin_moved.unsent)
+  prove moved.is_playing()
+  report_keeps_secret(moved, twin_moved, now)
 }
 
 fn reported(take room: Room, now: MonotonicTime) -> Room? {

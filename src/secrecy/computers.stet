@@ -1,0 +1,162 @@
+// Proves that a computer player never peeks, and that its moves give no mark away. Nothing calls
+// this code.
+part of game
+
+// Take two games in which a computer player sees the same marks, holds the same cards and has heard
+// the same. Whatever its own mark, the other hands and the cards to come, it makes the same move.
+pub proof fn never_peeks(game: Game, other: Game, seat: Seat, level: Level) {
+  require seat < game.standings.size, game.standings == other.standings
+  require game.events == other.events, identical(game.island.knowledge, other.island.knowledge)
+  require knowledge.look_alike(game.island.true_marks(), other.island.true_marks(), seat)
+  require game.hands[seat] == other.hands[seat]
+  claim if after_computer(game, seat, level) is some(next)
+      and after_computer(other, seat, level) is some(other_next) {
+    is_same_move(next.events[game.events.size], other_next.events[game.events.size])
+  }
+
+  prove game.island.view_from(seat) == other.island.view_from(seat)
+  prove identical(game.outlook_of(seat), other.outlook_of(seat))
+}
+
+// Was the same card played, or the same color named?
+spec fn is_same_move(event: Event, other: Event) -> Bool {
+  match event {
+    :said(_, _, statement) => other is :said(_, _, side) and side.card == statement.card
+    :named(_, guess, _, _) => other is :named(_, same, _, _) and same == guess
+    :announced(_, _) => false
+  }
+}
+
+// A sharp player goes by the marks that it sees, as a person may, so it can choose differently in
+// twins. But its card is then heard by everyone. Has each one played the same cards in both games?
+pub spec fn Game.has_same_sharp_cards(self, other: Game, levels: [Level?]) -> Bool {
+  every at, event in @events {
+    if event is :said(_, speaker, statement)
+        and levels.get(speaker) is some(some(:sharp))
+        and other.events.get(at) is some(:said(_, _, side)) {
+      side.card == statement.card
+    }
+  }
+}
+
+// Twins are still twins once their computer players have moved, unless what was heard parts them.
+pub proof fn computers_keep_secret(
+  game: Game,
+  twin: Game,
+  levels: [Level?],
+  end: Game,
+  twin_end: Game,
+) {
+  require game.is_twin_of(twin)
+  require leads_to(game, levels, end), not end.is_waiting_for_a_computer(levels)
+  require leads_to(twin, levels, twin_end), not twin_end.is_waiting_for_a_computer(levels)
+  require end.might_be(twin_end), end.has_same_sharp_cards(twin_end, levels)
+  claim end.is_twin_of(twin_end)
+  decreases end.events.size - game.events.size
+
+  prove game.phase() == twin.phase()
+  prove game.is_waiting_for_a_computer(levels) == twin.is_waiting_for_a_computer(levels)
+
+  if game.events.size >= end.events.size { return }
+  next = after_next_computer(game, levels) else return
+  prove game.is_waiting_for_a_computer(levels)
+  prove twin.events.size < twin_end.events.size
+  next_twin = after_next_computer(twin, levels) else return
+  only_adds(next, levels, end)
+  only_adds(next_twin, levels, twin_end)
+  prove next.might_be(next_twin)
+  prove next.has_same_sharp_cards(next_twin, levels)
+  next_move_keeps_secret(game, twin, levels)
+  computers_keep_secret(next, next_twin, levels, end, twin_end)
+}
+
+// Does the game come to `end` by nothing but its computer players' moves?
+pub spec fn leads_to(game: Game, levels: [Level?], end: Game) -> Bool {
+  decreases max(end.events.size - game.events.size, 0)
+
+  if game.events.size >= end.events.size { return identical(game, end) }
+  after_next_computer(game, levels) is some(next)
+    and next.events.size > game.events.size
+    and leads_to(next, levels, end)
+}
+
+// The rest only guides the proofs.
+
+fn after_computer(take game: Game, seat: Seat, level: Level) -> Game? {
+  game.move_computer(seat, level)
+  game
+}
+
+fn after_next_computer(take game: Game, levels: [Level?]) -> Game? {
+  (seat, level) = try game.next_computer(levels)
+  game.move_computer(seat, level)
+  game
+}
+
+pub proof fn only_adds(game: Game, levels: [Level?], end: Game) {
+  require leads_to(game, levels, end)
+  claim game.events.is_prefix_of(end.events)
+  claim game.island.true_marks() == end.island.true_marks()
+  claim every arrangement in end.island.knowledge.possible {
+    game.island.knowledge.possible.has(arrangement)
+  }
+
+  claim if not game.is_waiting_for_a_computer(levels) { identical(game, end) }
+  decreases end.events.size - game.events.size
+
+  if game.events.size >= end.events.size { return }
+  next = after_next_computer(game, levels) else return
+  only_adds(next, levels, end)
+  prove game.island.knowledge.history.is_prefix_of(next.island.knowledge.history)
+  prove every arrangement in next.island.knowledge.possible {
+    game.island.knowledge.possible.has(arrangement)
+  } by {
+    fits_earlier(game.standings.size, next.island.knowledge.history, arrangement, game.events.size)
+  }
+}
+
+proof fn next_move_keeps_secret(game: Game, twin: Game, levels: [Level?]) {
+  require game.is_twin_of(twin)
+  claim if after_next_computer(game, levels) is some(next)
+      and after_next_computer(twin, levels) is some(other)
+      and next.might_be(other)
+      and next.has_same_sharp_cards(other, levels) {
+    next.is_twin_of(other)
+  }
+
+  next = after_next_computer(game, levels) else return
+  other = after_next_computer(twin, levels) else return
+  if not next.might_be(other) or not next.has_same_sharp_cards(other, levels) { return }
+  prove game.phase() == twin.phase()
+  (seat, level) = game.next_computer(levels) else return
+  prove twin.next_computer(levels) == (seat, level)
+  heard = game.events.size
+  change = change_made(game, seat, level) else return
+  twin_change = change_made(twin, seat, level) else return
+  if game.standings[seat] is :called(_) {
+    shown_marks_fit(next, other)
+    prove next.events[heard] is :named(player, _, color, _)
+      and player == seat
+      and color == game.island.true_marks()[seat]
+    prove twin.island.true_marks()[seat] == game.island.true_marks()[seat]
+  } else {
+    prove next.events[heard] is :said(_, speaker, statement)
+      and speaker == seat
+      and change is :play(_, number)
+      and statement.card == game.hands[seat][number - 1]
+    prove other.events[heard] is :said(_, _, statement)
+      and twin_change is :play(_, number)
+      and statement.card == game.hands[seat][number - 1]
+  }
+
+  prove change == twin_change
+  keeps_secret(game, twin, change)
+}
+
+fn change_made(game: Game, seat: Seat, level: Level) -> Change? {
+  if game.standings[seat] is :called(_) {
+    :name(seat, game.island.true_marks()[seat])
+  } else {
+    :play(seat, game.outlook_of(seat).choose_card(level))
+  }
+}
