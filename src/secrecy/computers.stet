@@ -14,7 +14,6 @@ pub proof fn never_peeks(game: Game, other: Game, seat: Seat, level: Level) {
     is_same_move(next.events[game.events.size], other_next.events[game.events.size])
   }
 
-  prove game.island.view_from(seat) == other.island.view_from(seat)
   prove identical(game.outlook_of(seat), other.outlook_of(seat))
 }
 
@@ -54,18 +53,12 @@ pub proof fn computers_keep_secret(
   claim end.is_twin_of(twin_end)
   decreases end.events.size - game.events.size
 
-  prove game.phase() == twin.phase()
-  prove game.is_waiting_for_a_computer(levels) == twin.is_waiting_for_a_computer(levels)
-
   if game.events.size >= end.events.size { return }
   next = after_next_computer(game, levels) else return
-  prove game.is_waiting_for_a_computer(levels)
-  prove twin.events.size < twin_end.events.size
   next_twin = after_next_computer(twin, levels) else return
   only_adds(next, levels, end)
   only_adds(next_twin, levels, twin_end)
   prove next.might_be(next_twin)
-  prove next.has_same_sharp_cards(next_twin, levels)
   next_move_keeps_secret(game, twin, levels)
   computers_keep_secret(next, next_twin, levels, end, twin_end)
 }
@@ -127,9 +120,7 @@ proof fn next_move_keeps_secret(game: Game, twin: Game, levels: [Level?]) {
   next = after_next_computer(game, levels) else return
   other = after_next_computer(twin, levels) else return
   if not next.might_be(other) or not next.has_same_sharp_cards(other, levels) { return }
-  prove game.phase() == twin.phase()
   (seat, level) = game.next_computer(levels) else return
-  prove twin.next_computer(levels) == (seat, level)
   heard = game.events.size
   change = change_made(game, seat, level) else return
   twin_change = change_made(twin, seat, level) else return
@@ -138,17 +129,9 @@ proof fn next_move_keeps_secret(game: Game, twin: Game, levels: [Level?]) {
     prove next.events[heard] is :named(player, _, color, _)
       and player == seat
       and color == game.island.true_marks()[seat]
-    prove twin.island.true_marks()[seat] == game.island.true_marks()[seat]
-  } else {
-    prove next.events[heard] is :said(_, speaker, statement)
-      and speaker == seat
-      and change is :play(_, number)
-      and statement.card == game.hands[seat][number - 1]
-    prove other.events[heard] is :said(_, _, statement)
-      and twin_change is :play(_, number)
-      and statement.card == game.hands[seat][number - 1]
   }
 
+  // A color that's named is shown, an easy player's card is its first, and a sharp one's is heard.
   prove change == twin_change
   keeps_secret(game, twin, change)
 }

@@ -177,11 +177,11 @@ proof fn delivery_keeps_secret(room: Room, twin: Room, now: MonotonicTime) {
 
   spec is_hidden = room.is_playing() and room.sitting().game.might_be(twin.sitting().game)
   spec are_alike = room.is_twin_of(twin) and room.tells_no_more(twin, room.unsent, twin.unsent)
-  spec is_still = not room.sitting().game.is_waiting_for_a_computer(room.sitting().levels)
+  spec waits_for_people = not room.sitting().game.is_waiting_for_a_computer(room.sitting().levels)
   claim if (are_alike or not is_hidden)
       and delivered(room, now) is some((next, sent))
       and delivered(twin, now) is some((other, other_sent))
-      and (next.is_still_hiding(other) or (are_alike and room.is_playing() and is_still)) {
+      and (next.is_still_hiding(other) or (are_alike and room.is_playing() and waits_for_people)) {
     next.is_twin_of(other) and next.tells_no_more(other, sent, other_sent)
   }
 
@@ -191,9 +191,8 @@ proof fn delivery_keeps_secret(room: Room, twin: Room, now: MonotonicTime) {
   levels = room.sitting().levels
   game.only_adds(room.sitting().game, levels, moved.sitting().game)
   game.only_adds(twin.sitting().game, twin.sitting().levels, twin_moved.sitting().game)
-  if are_alike and room.is_playing() and is_still {
-    prove room.sitting().game.phase() == twin.sitting().game.phase()
-    prove not twin.sitting().game.is_waiting_for_a_computer(levels)
+  if are_alike and room.is_playing() and waits_for_people {
+    // No computer player has a move to make.
     prove identical(moved, room) and identical(twin_moved, twin)
   } else if moved.is_still_hiding(twin_moved) {
     prove is_hidden
@@ -208,9 +207,7 @@ proof fn delivery_keeps_secret(room: Room, twin: Room, now: MonotonicTime) {
     return
   }
 
-  prove moved.is_twin_of(twin_moved)
   prove moved.tells_no_more(twin_moved, moved.unsent, twin_moved.unsent)
-  prove moved.is_playing()
   report_keeps_secret(moved, twin_moved, now)
 }
 
