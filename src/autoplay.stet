@@ -83,6 +83,16 @@ fn Game.move_computer(edit self, seat: Seat, level: Level) {
   prove marks.supposing(outlook.view, @island.true_marks()[seat]) == @island.true_marks()
   {
     if @standings[seat] is :called(_) {
+      prove every color: Color {
+        knowledge.look_alike(@island.true_marks(), marks.supposing(outlook.view, color), seat)
+          and marks.supposing(outlook.view, color)[seat] == color
+      }
+
+      prove every color: Color {
+        outlook.known.possible.has(marks.supposing(outlook.view, color))
+          == (color == @island.true_marks()[seat])
+      }
+
       @name(seat, outlook.own_color())
     } else {
       @play(seat, outlook.choose_card(level))

@@ -45,10 +45,18 @@ pub fn Outlook.choose_card(self, level: Level) -> Int {
 
 // The color of a player who is certain.
 pub fn Outlook.own_color(self) -> Color {
+  proved require any own: Color {
+    every color: Color {
+      @known.possible.has(marks.supposing(@view, color)) == (color == own)
+    }
+  }
+
   claim every color: Color {
     if @known.possible.has(marks.supposing(@view, color)) { result == color }
   }
 
+  // So the panic below is never reached.
+  prove @open_colors().size == 1
   [color] = @open_colors() else panic("the player isn't certain")
   color
 }
