@@ -1,7 +1,8 @@
 # What the Islanders Know
 
 A deduction game for three to six players, served over TCP. You see everyone's color except your
-own, and each round of silence is evidence.
+own, and each round of silence is evidence. Computer players can make up the numbers, so one or two
+people can play.
 
 ## Running it
 
@@ -18,6 +19,8 @@ from keeping a place that they don't use.
 | Type | To |
 |-|-|
 | `join ann`, or `join ann reef` | Enter the default room, or one of your own. A server runs many rooms at once |
+| `bot kai easy`, or `bot kai sharp` | Add a computer player to the room |
+| `dismiss kai` | Send a computer player away, between games |
 | `start` | Begin a game with everyone in the room |
 | `play 2` | Play a card on your turn |
 | `name red` | Name your color, once you've been called |
@@ -48,6 +51,16 @@ The closing walkthrough explains each step. Here the marks were blue, green and 
 
 A game takes about three to five rounds. The room keeps running totals, and the first turn goes
 around, so play as many games as there are players for a fair match.
+
+## Computer players
+
+A computer player sees what a person in its seat would, moves at once, and always names the right
+color. An `easy` one plays its first card. A `sharp` one tries each card in each color that it might
+be wearing, and plays the one that would score it the most in all at the next bell. Its choice
+may hint at the marks that it sees, as a person's may, but the bell only goes by what's read out.
+
+Between games, the one that was added last gives up its place in a full room to a person. The room
+ends when its last person leaves.
 
 ## What's proved
 
@@ -91,6 +104,8 @@ being made and disconnects whoever asked for it.
   prompt, `look` and every refusal, whoever joins, leaves, acts or runs out of time. That holds for
   someone who is watching too, who sees no marks. It stops when the game is over, as the walkthrough
   then shows every mark.
+- That holds with computer players in the game. A sharp one picks its card by the marks that it sees,
+  so it's proved for as long as the sharp ones are heard to play the same cards in both games.
 - Nobody gets a seat or changes theirs during a game, so the marks that you can't see stay the same.
   No step of the walkthrough can be had until the game is over.
 - The proof starts once the marks and the seed are drawn, and ends at the messages that a room hands
@@ -102,6 +117,20 @@ being made and disconnects whoever asked for it.
   so many cards can be played, and timeouts happen, before a game is over. That the timer goes off
   is only tested.
 
+**Computer players** (src/computer.stet, src/autoplay.stet, src/secrecy/computers.stet)
+- They never peek. Given the same marks in view, the same hand and the same public knowledge, one
+  plays the same card or names the same color, whatever its own mark and the other hands are.
+- Whenever a room hands over its messages, its game isn't waiting for a computer player, and their
+  run of moves always ends. That the server has the room do so after every change is only tested.
+- Each of their moves is one that a person could have made. Those who are called go in seat order,
+  name their true colors and win the stake. Their moves never win points for a person, or end the
+  try of one who is waiting to answer.
+- An easy one plays its first card. A sharp one plays the card that's worth most, with ties going to
+  the fewest rivals called and then the lowest number, and it judges each bell that it supposes as
+  the real one is judged. Adding those bells up into a worth and a count of rivals is only tested.
+- A join or a `bot` that's refused changes nothing in the room. One that's accepted never removes a
+  person, and removes nobody during a game. Which computer player makes way is only tested.
+
 **The walkthrough** (src/walkthrough.stet)
 - The replay finds, for each step, exactly the arrangements that fitted before it and not after.
 - Each statement, each announcement and every other step that ruled something out has a numbered
@@ -112,13 +141,17 @@ being made and disconnects whoever asked for it.
 
 - All the wording, including that a card's words mean what the server takes them to mean, and the
   walkthrough's reasons and counts. In test/logicians.py, bots play the built server from its words
-  alone, and check each hand, announcement, score, winner and ranking against their own reasoning.
+  alone, with and without its computer players, and check each hand, announcement, score, winner and
+  ranking against their own reasoning.
 - That the whole server keeps your color secret, by playing games that differ in one mark side by
   side (src/main.tests, and with generated moves, src/room.tests).
 - That a room hears each event once, and its totals, as people come and go (src/room.tests).
 - That the walkthrough retells each statement and silence as it was heard (src/walkthrough.tests).
 - Who speaks first, the order of turns, and that a player who leaves, keeps quiet or stops reading
   holds nobody up for longer than the time for a move.
+- A sharp player's choice, against a model that really plays each card (src/game.tests), and that
+  five of them reply within half a second (test/logicians.py). By hand, they took 3 ms at most.
+- `bot`, `dismiss`, and that a room ends with its last person (src/main.tests).
 - Rooms, players who act at the same time, and shutting down (src/main.tests).
 
 ## What's checked at run time
