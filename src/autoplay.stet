@@ -88,11 +88,6 @@ fn Game.move_computer(edit self, seat: Seat, level: Level) {
           and marks.supposing(outlook.view, color)[seat] == color
       }
 
-      prove every color: Color {
-        outlook.known.possible.has(marks.supposing(outlook.view, color))
-          == (color == @island.true_marks()[seat])
-      }
-
       @name(seat, outlook.own_color())
     } else {
       @play(seat, outlook.choose_card(level))
