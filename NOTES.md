@@ -8,8 +8,8 @@ None.
    heard gives me the same color.
 2. The true arrangement is never ruled out, so nothing that I'm told is false.
 3. We're all judged at the same moment. Nobody is certain because of the announcement that names them.
-4. Nothing that I'm sent gives my color away, beyond what I see and what everyone has heard. That
-   holds with computer players in the game too.
+4. Nothing that I'm sent gives my color away, beyond what I see and what everyone has heard.
+   That holds with computer players in the game too.
 5. I score only by naming my true color when I've just been called certain, and only once in a game.
 6. Nobody can stall a game by leaving, keeping quiet or not reading, and every game ends.
 7. The walkthrough accounts for every arrangement that was ruled out, at the step that ruled it out.
@@ -20,7 +20,8 @@ None.
 ## Other rules
 - A card has two sides, a statement and its opposite, and the true one is read out. So holding a
   card tells nobody anything about their own mark.
-- There's one bell for each statement. Someone who becomes certain by hearing it is named at the next.
+- There's one bell for each statement. Someone who becomes certain by hearing it is named at the
+  next one.
 - The bell goes by what was read out, and takes no evidence from why that card was chosen, whether a
   person or a computer player chose it.
 - A late `play` counts if it's that player's turn again, and plays that number from their new hand.
