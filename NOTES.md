@@ -1,7 +1,10 @@
 # Notes
 
 ## Open questions
-None.
+- Is this the right way to stop endless passing? The ticket lets a player pass on any turn, but then
+  a game need never end, against rule 6: the last player in the dark could hold the room forever. So
+  a pass is refused once passing is only going round in circles (see Passing, below). The prompt
+  keeps the ticket's words even then.
 
 ## Rules that must always hold
 1. I'm called certain exactly when every arrangement that fits what I see and what everyone has
@@ -20,11 +23,10 @@ None.
 ## Other rules
 - A card has two sides, a statement and its opposite, and the true one is read out. So holding a
   card tells nobody anything about their own mark.
-- There's one bell for each statement. Someone who becomes certain by hearing it is named at the
-  next one.
-- The bell goes by what was read out, and takes no evidence from why that card was chosen, whether a
-  person or a computer player chose it.
-- A late `play` counts if it's that player's turn again, and plays that number from their new hand.
+- There's one bell for each turn. Someone who becomes certain by hearing it is named at the next one.
+- The bell goes by what was heard. It takes no evidence from why a card was chosen, whether a person
+  or a computer player chose it, or from someone's choosing to pass.
+- A late `play` or `pass` counts if it's that player's turn again, and `play` goes by their new hand.
 - The server is for people who trust each other, and its instructions say so. One person can take
   two seats and read their own mark, and a member who keeps quiet is never dropped.
 - A name or a room is 1 to 16 ASCII letters or digits. Case doesn't matter in anything that's typed.
@@ -38,9 +40,20 @@ None.
   game, and the bell still judges its wearer as if they were listening.
 - Someone who joins during a game hears what's public, sees no marks, and plays in the next game.
   That goes for a player who comes back too.
-- A room and its totals last until the last person leaves. Its computer players end with it.
+- A room and its totals last until the last person leaves. Its computer players end with it, and
+  its game isn't played out.
 - A line over 256 bytes is ignored. A client is disconnected if it's quiet for 10 minutes before
   joining, if it reads nothing of what's waiting for a minute, or if 64 KB piles up for it.
+
+### Passing
+- `pass` takes a turn and counts as a round. Nothing is read out, and the bell rings as it does after
+  a card. The player keeps their cards, apart from any whose true side has become public.
+- Before joining, between games, while watching or out of turn, it's refused in the words of `play`.
+- A pass is idle if its bell rules nothing out and calls nobody. After as many idle passes in a row
+  as the game has seats, everyone who has turns has made one, and no further pass could change
+  anything. Until a card is played, `pass` then gets "Another pass would tell nobody anything. Type
+  `play NUMBER`." Nobody else hears that, and the player's time runs on.
+- In the walkthrough, a pass and its bell are one step, whose heading begins "Bo passed."
 
 ### Computer players
 - Anyone in a room may add one with `bot NAME LEVEL`. It joins as a person does, with the same rules
@@ -53,6 +66,7 @@ None.
 - It moves at once, and no "Waiting for" line names it. Those who are called name their true colors
   in seat order, before any person is prompted. A person's time starts at their own prompt.
 - Once no person has a move left, the computer players finish the game straight away.
+- It never passes.
 - `easy` plays its first card.
 - `sharp` plays the card that's worth most. For each color that it can't yet rule out for itself, it
   works out the side that would be read out and the bell that would follow, and a card's worth is the
