@@ -211,32 +211,8 @@ pub fn Game.play(edit self, seat: Seat, number: Int) fails Refusal {
     before.hand_shown_to(seat)[number - 1].has(statement)
   }
 
-  // Then there's one announcement, which is judged by the history up to that statement.
-  claim if succeeds {
-    is_bell(@events[heard + 1], before, @island.knowledge.history[..heard + 1])
-  }
-
-  // Just those whom it names are called, for 1 point and 1 more for each who is still in the dark.
-  claim if succeeds and @events[heard + 1] is :announced(newly_certain, uncertain) {
-    every player, standing in @standings {
-      if not newly_certain.has(player) {
-        standing == before.standings[player]
-      } else if before.has_left[player] {
-        standing == :finished(0)
-      } else {
-        standing is :called(stake) and stake == 1 + uncertain.size
-      }
-    }
-  }
-
-  // All that follows is the end of the try for each of those who has left.
-  claim if succeeds and @events[heard + 1] is :announced(newly_certain, _) {
-    are_forfeits(
-      @events[heard + 2..],
-      range_list(0, @standings.size)
-        .filter(player => newly_certain.has(player) and before.has_left[player]),
-    )
-  }
+  // Then the bell rings, and is judged by the history up to that statement.
+  claim if succeeds { @ends_with_bell(heard + 1, before) }
 
   // The card rules something out if it can, and if just one arrangement was left, all are called.
   claim if succeeds and before.island.knowledge.is_open(before.hands[seat][number - 1]) {
@@ -260,10 +236,7 @@ pub fn Game.play(edit self, seat: Seat, number: Int) fails Refusal {
       )
   }
 
-  if @phase() != :speaking(seat) {
-    fail Refusal { reason: "It isn't your turn to play a card." }
-  }
-
+  @check_turn(seat)
   if not (1 <= number <= @hands[seat].size) {
     fail Refusal { reason: "Choose a card from 1 to {@hands[seat].size}." }
   }
@@ -271,22 +244,63 @@ pub fn Game.play(edit self, seat: Seat, number: Int) fails Refusal {
   statement = @island.read_out(seat, @hands[seat].remove(number - 1))
   prove if is_solved(before.island.knowledge) { is_solved(@island.knowledge) }
   @rounds += 1
-  @next_seat = (seat + 1) % @standings.size
   @events.push(:said(@rounds, seat, statement))
+  prove identical(@hands, before.hands.with_item_at(seat, before.hands[seat].without(number - 1)))
+  @end_turn(seat)
+}
+
+fn Game.check_turn(self, seat: Seat) fails Refusal {
+  if @phase() != :speaking(seat) {
+    fail Refusal { reason: "It isn't your turn to play a card." }
+  }
+}
+
+// Rings the bell, moves the turn on and replaces the cards that are spent.
+fn Game.end_turn(edit self, seat: Seat) {
+  proved require @phase() is not :naming
+
+  spec before = old self
+  spec heard = before.events.size
+  claim @ends_with_bell(heard, before)
+
+  @next_seat = (seat + 1) % @standings.size
   @call_the_certain()
   prove every player in 0..@standings.size {
     (@standings[player] is :called(_))
-      == (@events[heard + 1] is :announced(newly_certain, _) and newly_certain.has(player))
+      == (@events[heard] is :announced(newly_certain, _) and newly_certain.has(player))
   }
 
-  prove @events[heard + 1] is :announced(newly_certain, _)
+  prove @events[heard] is :announced(newly_certain, _)
     and called_among(@standings, @has_left, @standings.size)
       == range_list(0, @standings.size)
         .filter(player => newly_certain.has(player) and before.has_left[player])
   @forfeit(@has_left)
-  prove identical(@hands, before.hands.with_item_at(seat, before.hands[seat].without(number - 1)))
-  prove identical(@shuffler, before.shuffler)
   @deal()
+}
+
+// Is the event at this position a bell that's judged by all that was heard before it, and has the
+// game come from `before` to stand just as that bell leaves it?
+spec fn Game.ends_with_bell(self, at: Int, before: Game) -> Bool {
+  if before.standings.size != @standings.size { return false }
+  some(:announced(newly_certain, uncertain)) = @events.get(at) else return false
+
+  // Just those whom it names are called, for 1 point and 1 more for each who is still in the dark.
+  are_called = every player, standing in @standings {
+    if not newly_certain.has(player) {
+      standing == before.standings[player]
+    } else if before.has_left[player] {
+      standing == :finished(0)
+    } else {
+      standing is :called(stake) and stake == 1 + uncertain.size
+    }
+  }
+
+  // All that follows is the end of the try for each of those who has left.
+  absent = range_list(0, @standings.size)
+    .filter(player => newly_certain.has(player) and before.has_left[player])
+  is_bell(@events[at], before, @island.knowledge.history[..at])
+    and are_called
+    and are_forfeits(@events[at + 1..], absent)
 }
 
 // Does this event name just those who are certain by this history and hadn't been called, and leave
