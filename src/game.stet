@@ -41,6 +41,7 @@ pub type Phase = speaking(Seat) | naming | over
 // What happened in public. `guess` is none if the player left or ran out of time.
 pub type Event =
   | said(round: Int, speaker: Seat, statement: Statement)
+  | passed(round: Int, speaker: Seat)
   | announced(newly_certain: List<Int>, uncertain: List<Int>)
   | named(seat: Seat, guess: Color?, color: Color, points: Int)
 
@@ -106,6 +107,7 @@ spec fn is_try_by(event: Event, seat: Int) -> Bool {
 spec fn reports(event: Event, evidence: Evidence, players: Int) -> Bool {
   match event {
     :said(_, speaker, statement) => evidence == :said(speaker, statement)
+    :passed(_, speaker) => evidence == :passed(speaker)
     :announced(_, uncertain) => evidence is :announced(certain)
       and certain.size == players
       and every seat: Int {
@@ -246,6 +248,15 @@ pub fn Game.play(edit self, seat: Seat, number: Int) fails Refusal {
   @rounds += 1
   @events.push(:said(@rounds, seat, statement))
   prove identical(@hands, before.hands.with_item_at(seat, before.hands[seat].without(number - 1)))
+  @end_turn(seat)
+}
+
+// Takes a turn with nothing read out, and announces who is then certain.
+pub fn Game.pass(edit self, seat: Seat) fails Refusal {
+  @check_turn(seat)
+  @island.pass(seat)
+  @rounds += 1
+  @events.push(:passed(@rounds, seat))
   @end_turn(seat)
 }
 

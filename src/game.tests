@@ -47,14 +47,48 @@ test "nobody waits for a player who has left" {
   expect game.phase() == :over
 }
 
+// Ann has said that someone is red, the bell was silent, and it's Bo's turn.
+fn after_silence(truth: Arrangement) -> Game {
+  var game = Game(truth, 0, 0)
+  game.play_card(0, :at_least(1, :red))
+  expect game.phase() == :speaking(1)
+  game
+}
+
+test "a player who passes keeps their cards, but for one whose true side has become public" {
+  var game = after_silence([:red, :green, :red])
+  held: List<Card> = [:alike(0, 2), :at_least(1, :green), :either(0, 1, :blue)]
+  game.hands[1] = held
+  game.pass(1)
+  expect game.standings == [:called(2), :wondering, :called(2)]
+  game.name(0, :red)
+  game.name(2, :red)
+  expect game.phase() == :speaking(1)
+  expect game.hands[1].size == 3 and game.hands[1][..2] == held[1..]
+  expect not held.has(game.hands[1][2])
+}
+
+test "as in the old puzzle, one statement and then only bells tell n red islanders in n rounds" {
+  players = each(marks.min_players..=marks.max_players)
+  reds = each(1..=players)
+  var game = Game(List.filled_by(players, seat => if seat < reds { :red } else { :blue }), 0, 0)
+  game.play_card(0, :at_least(1, :red))
+  for seat in 1..reds { game.pass(seat) }
+  expect game.rounds == reds
+  for seat, standing in game.standings {
+    expect standing == if seat < reds { :called(1 + players - reds) } else { :wondering }
+  }
+}
+
 type Truth = List<Color> where 3 <= it.size <= 6
-type Move = play(Seat, u8) | name(Seat, Color) | leave(Seat) | time_out
+type Move = play(Seat, u8) | pass(Seat) | name(Seat, Color) | leave(Seat) | time_out
 type Moves = List<Move> where it.size <= 30
 
 fn Game.try_move(edit self, move: Move) {
   players = @standings.size
   match move {
     :play(seat, number) => @play(seat % players, number % 4) catch _ {}
+    :pass(seat) => @pass(seat % players) catch _ {}
     :name(seat, color) => @name(seat % players, color) catch _ {}
     :leave(seat) => @leave(seat % players)
     :time_out => @time_out()

@@ -35,6 +35,9 @@ pub fn Island.read_out(edit self, speaker: Seat, card: Card) -> Statement {
   statement
 }
 
+// Everyone hears that a player passes, but that's no evidence about the marks.
+pub fn Island.pass(edit self, speaker: Seat) { @knowledge.learn(:passed(speaker)) }
+
 // Announces who is certain, and returns that for each seat.
 pub fn Island.announce(edit self) -> List<Bool> {
   // Everyone is judged by the history as it was before the announcement.

@@ -6,6 +6,7 @@ import ./marks { Arrangement, Color, PlayerCount, Seat, recolored }
 // certain.
 pub type Evidence =
   | said(speaker: Seat, statement: Statement)
+  | passed(speaker: Seat)
   | announced(certain: List<Bool>)
   | shown(seat: Seat, color: Color)
 
@@ -18,6 +19,7 @@ pub spec fn fits(players: Int, history: [Evidence], arrangement: Arrangement) ->
   earlier = history[..history.size - 1]
   fits(players, earlier, arrangement) and match last {
     :said(_, statement) => statement.is_true_of(arrangement)
+    :passed(_) => true
     :announced(certain) => certain.size == players and every seat in 0..players {
       certain[seat] == is_certain(players, earlier, arrangement, seat)
     }
@@ -112,6 +114,7 @@ fn Knowledge.agrees(self, evidence: Evidence, arrangement: Arrangement) -> Bool 
 
   match evidence {
     :said(_, statement) => statement.is_true_of(arrangement)
+    :passed(_) => true
     :announced(certain) => @who_is_certain(arrangement) == certain
     :shown(seat, color) => arrangement.get(seat) == color
   }

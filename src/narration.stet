@@ -9,6 +9,7 @@ pub fn event(event: Event, names: [Text]) -> Text {
   match event {
     :said(round, speaker, statement) =>
       "\nRound {round}. {names[speaker]} says: \"{statement.words(names)}\""
+    :passed(round, speaker) => "\nRound {round}. {names[speaker]} passes."
     :announced(newly_certain, uncertain) => {
       called = if newly_certain.is_empty() {
         "Silence."

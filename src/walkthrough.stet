@@ -46,7 +46,7 @@ spec fn is_step(step: Step, players: Int, history: [Evidence], at: Int) -> Bool 
 }
 
 // Every statement and announcement is a step, and so is the showing of a mark if that ruled
-// anything out.
+// anything out. A pass rules nothing out by itself, and is told in the step of its bell.
 fn steps_of(game: Game) -> List<Step> {
   spec players = game.island.knowledge.players
   spec history = game.island.knowledge.history
@@ -59,7 +59,7 @@ fn steps_of(game: Game) -> List<Step> {
 
   // No statement or announcement is left out.
   claim every at, evidence in history {
-    evidence is :shown(_, _) or any step in result { step.at == at }
+    evidence is :shown(_, _) | :passed(_) or any step in result { step.at == at }
   }
 
   // Each arrangement that was ruled out is accounted for.
@@ -71,8 +71,9 @@ fn steps_of(game: Game) -> List<Step> {
 
   known = game.island.knowledge
   replayed = replay(known.players, known.history)
-  steps =
-    replayed.filter(step => step.evidence is not :shown(_, _) or not step.ruled_out.is_empty())
+  steps = replayed.filter(
+    step => step.evidence is :said(_, _) | :announced(_) or not step.ruled_out.is_empty()
+  )
   prove every arrangement: Arrangement {
     if arrangement.size == players and not fits(players, history, arrangement) {
       any step in steps { step.ruled_out.has(arrangement) }
@@ -138,6 +139,7 @@ pub fn one_step(game: Game, number: Int, names: [Text]) -> Text fails Refusal {
 fn Step.heading(self, names: [Text]) -> Text {
   what = match @evidence {
     :said(speaker, statement) => "{names[speaker]} said: \"{statement.words(names)}\""
+    :passed(_) => panic("a pass has no step of its own")
     :announced(certain) => {
       seats = List.filled_by(certain.size, seat => seat).filter(seat => certain[seat])
       previous = @before.history.last_where(evidence => evidence is :announced(_))
@@ -154,8 +156,9 @@ fn Step.heading(self, names: [Text]) -> Text {
     :shown(seat, color) => "{names[seat]} was shown to be {color.name}."
   }
 
+  pass = if @before.history.last() is some(:passed(seat)) { "{names[seat]} passed. " } else { "" }
   count = @before.possible.size
-  "{what}\n   Arrangements: {count} -> {count - @ruled_out.size}."
+  "{pass}{what}\n   Arrangements: {count} -> {count - @ruled_out.size}."
 }
 
 // The arrangements that were ruled out, grouped by why.
@@ -172,6 +175,7 @@ fn Step.reasons(self, names: [Text]) -> List<(Text, List<Arrangement>)> {
 fn Step.reason(self, arrangement: Arrangement, names: [Text]) -> Text {
   match @evidence {
     :said(_, _) => "The statement would have been false"
+    :passed(_) => panic("a pass rules nothing out")
     :shown(seat, _) => "{names[seat]} would have had another color"
     :announced(certain) => {
       supposed = @before.who_is_certain(arrangement)

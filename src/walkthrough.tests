@@ -3,9 +3,19 @@ import ./marks { Color }
 
 const names: List<Text> = ["Ann", "Bo", "Cy", "Di", "Ed", "Flo"]
 
-fn finished_game(truth: Arrangement, seed: u64) -> Game {
+// For each of the first rounds, whether its player passes.
+type Passes = List<Bool> where it.size <= 5
+
+fn finished_game(truth: Arrangement, seed: u64, passes: Passes = []) -> Game {
   var game = Game(truth, 0, seed)
-  while game.phase() is not :over { game.time_out() }
+  while game.phase() is not :over {
+    if game.phase() is :speaking(seat) and passes.get(game.rounds) == true {
+      game.pass(seat)
+    } else {
+      game.time_out()
+    }
+  }
+
   game
 }
 
@@ -36,11 +46,14 @@ type Truth = List<Color> where 3 <= it.size <= 6
 test "the steps list each false arrangement once, and lead each player to their color" (
   truth: Truth,
   seed: u64,
+  passes: Passes,
 ) {
-  game = finished_game(truth, seed)
+  game = finished_game(truth, seed, passes)
   players = names[..truth.size]
   text = whole(game, players)
-  expect text.count(" said: ") == game.rounds and text.count("The bell: ") == game.rounds
+  passed = game.events.count(event => event is :passed(_, _))
+  expect text.count(" passed. The bell: ") == passed
+  expect text.count(" said: ") == game.rounds - passed and text.count("The bell: ") == game.rounds
   for seat, name in players {
     expect text.count("{name} now knows: \"I'm {truth[seat].name}.\"") == 1
   }
@@ -61,8 +74,9 @@ test "the steps list each false arrangement once, and lead each player to their 
 test "the printed steps count down from every arrangement to the true one, and explain each drop" (
   truth: Truth,
   seed: u64,
+  passes: Passes,
 ) {
-  game = finished_game(truth, seed)
+  game = finished_game(truth, seed, passes)
   var left = 3.pow(truth.size), number = 0
   for paragraph in whole(game, names[..truth.size]).split_text("\n\n") {
     if not paragraph.contains("Arrangements: ") { continue }
@@ -92,23 +106,25 @@ test "a silence is still called a silence once someone has been called" {
   expect headings[1].contains("The bell: silence.")
 }
 
-test "the walkthrough retells each statement and each bell as the players heard it" (
+test "the walkthrough retells each statement, pass and bell as the players heard it" (
   truth: Truth,
   seed: u64,
+  passes: Passes,
 ) {
-  game = finished_game(truth, seed)
+  game = finished_game(truth, seed, passes)
   players = names[..truth.size]
   heard = game.events
     .filter(event => event is not :named(_, _, _, _))
     .map(event => narration.event(event, players))
   retold = whole(game, players)
+    .replace(" passed. The bell: ", " passes.\nThe bell: ")
     .lines()
-    .filter(line => line.contains(" said: ") or line.contains("The bell: "))
+    .filter(line => [" said: ", " passes.", "The bell: "].any(words => line.contains(words)))
   expect retold.size == heard.size
 
   var called_so_far = ""
   for at, line in heard {
-    if line.contains(" says: ") {
+    if line.starts_with("\nRound ") {
       expect retold[at].replace(" said: ", " says: ").cut('.').1 == line.cut('.').1
       continue
     }

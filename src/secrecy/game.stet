@@ -14,7 +14,7 @@ pub spec fn Game.might_be(self, other: Game) -> Bool {
 }
 
 // Every way that a game can change. Add a case for each new one.
-pub type Change = play(Seat, Int) | name(Seat, Color) | leave(Seat) | time_out
+pub type Change = play(Seat, Int) | pass(Seat) | name(Seat, Color) | leave(Seat) | time_out
 
 pub data Outcome { game: Game, refusal: Refusal? = none }
 
@@ -24,6 +24,7 @@ pub fn outcome_of(take game: Game, change: Change) -> Outcome? {
   {
     match change {
       :play(seat, number) => game.play(seat, number)
+      :pass(seat) => game.pass(seat)
       :name(seat, guess) => game.name(seat, guess)
       :leave(seat) => game.leave(seat)
       :time_out => game.time_out()
