@@ -53,7 +53,8 @@ pub type Game {
   pub readonly has_left: List<Bool>,
   pub readonly rounds: Int = 0,
   pub readonly events: List<Event> = [],
-  next_seat: Seat,  // The turn goes to the first player from here on who can take it.
+  next_seat: Seat,        // The turn goes to the first player from here on who can take it.
+  idle_passes: Size = 0,  // how many since the last card have ruled nothing out and called nobody
   shuffler: random.Rng,
 }
   claim @standings.size == @island.knowledge.players
@@ -246,6 +247,7 @@ pub fn Game.play(edit self, seat: Seat, number: Int) fails Refusal {
   statement = @island.read_out(seat, @hands[seat].remove(number - 1))
   prove if is_solved(before.island.knowledge) { is_solved(@island.knowledge) }
   @rounds += 1
+  @idle_passes = 0
   @events.push(:said(@rounds, seat, statement))
   prove identical(@hands, before.hands.with_item_at(seat, before.hands[seat].without(number - 1)))
   @end_turn(seat)
@@ -254,10 +256,19 @@ pub fn Game.play(edit self, seat: Seat, number: Int) fails Refusal {
 // Takes a turn with nothing read out, and announces who is then certain.
 pub fn Game.pass(edit self, seat: Seat) fails Refusal {
   @check_turn(seat)
+
+  // Every game has to end, and by now the turn has gone all the way around with nothing changed.
+  if @idle_passes >= @standings.size {
+    fail Refusal { reason: "Another pass would tell nobody anything. Type `play NUMBER`." }
+  }
+
+  arrangements = @island.knowledge.possible.size
   @island.pass(seat)
   @rounds += 1
   @events.push(:passed(@rounds, seat))
   @end_turn(seat)
+  is_silent = @events.last() is some(:announced([], _))
+  if is_silent and @island.knowledge.possible.size == arrangements { @idle_passes += 1 }
 }
 
 fn Game.check_turn(self, seat: Seat) fails Refusal {

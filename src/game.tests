@@ -80,6 +80,28 @@ test "as in the old puzzle, one statement and then only bells tell n red islande
   }
 }
 
+test "once everyone has passed to no effect, a card has to be played before the next pass" {
+  players = each(marks.min_players..=marks.max_players)
+  var game = Game(List.filled(players, :red), 0, 0)
+  dealt = copy game.hands
+  for seat in 0..players { game.pass(seat) }
+  expect game.hands == dealt
+  expect game.pass(0) fails Refusal { .. }
+  game.play_card(0, :at_least(1, :blue))
+  for seat in 1..=players { game.pass(seat % players) }
+  expect game.pass(1) fails Refusal { .. }
+}
+
+test "the last player in the dark can't hold the game up by passing" {
+  var game = after_silence([:red, :green, :red])
+  game.pass(1)
+  game.time_out()
+  for _ in 0..3 { game.pass(1) }
+  expect game.pass(1) fails Refusal { .. }
+  game.time_out()
+  expect game.rounds == 6
+}
+
 type Truth = List<Color> where 3 <= it.size <= 6
 type Move = play(Seat, u8) | pass(Seat) | name(Seat, Color) | leave(Seat) | time_out
 type Moves = List<Move> where it.size <= 30
@@ -120,6 +142,37 @@ test "a score stands, and whatever has been done, timeouts end the game" (
     if was_speaking and left > 1 { expect game.island.knowledge.possible.size < left }
     if was_speaking and left == 1 { expect not game.standings.has(:wondering) }
     if not was_speaking { expect game.phase() is not :naming }
+  }
+}
+
+// Would a bell that rang now call someone new, or sound different in some arrangement?
+fn Game.would_a_bell_tell(self) -> Bool {
+  known = @island.knowledge
+  already_called = @standings.map(standing => standing is not :wondering)
+  known.possible.any(arrangement => known.who_is_certain(arrangement) != already_called)
+}
+
+test "players who pass whenever they may finish the game, and are only stopped when it's futile" (
+  truth: Truth,
+  seed: u64,
+  leaver: Seat?,
+) {
+  var game = Game(truth, 0, seed), futile = 0
+  if leaver is some(seat) { game.leave(seat % truth.size) }
+  while game.phase() is not :over {
+    :speaking(seat) = game.phase() else {
+      game.time_out()
+      continue
+    }
+
+    futile = if game.would_a_bell_tell() { 0 } else { futile + 1 }
+    if futile <= truth.size {
+      game.pass(seat)
+    } else {
+      expect game.pass(seat) fails Refusal { .. }
+      game.play(seat, 1)
+      futile = 0
+    }
   }
 }
 

@@ -3,14 +3,14 @@ import ./marks { Color }
 
 const names: List<Text> = ["Ann", "Bo", "Cy", "Di", "Ed", "Flo"]
 
-// For each of the first rounds, whether its player passes.
-type Passes = List<Bool> where it.size <= 5
+// For each of the first rounds, whether its player passes if they may.
+type Passes = List<Bool> where it.size <= 12
 
 fn finished_game(truth: Arrangement, seed: u64, passes: Passes = []) -> Game {
   var game = Game(truth, 0, seed)
   while game.phase() is not :over {
     if game.phase() is :speaking(seat) and passes.get(game.rounds) == true {
-      game.pass(seat)
+      game.pass(seat) catch _ { game.time_out() }
     } else {
       game.time_out()
     }
