@@ -17,6 +17,7 @@ pub type Command = join(name: Name, room: Name) | in_room(Action) | help | quit
 pub type Action =
   | start
   | play(number: Int)
+  | pass
   | name(Color)
   | look
   | walkthrough(step: Int?)
@@ -33,6 +34,7 @@ pub fn parse(line: Str) -> Command fails Refusal {
     ["join", name, room] => :join(parse_name(capitalized(name)), parse_name(room))
     ["start"] => :in_room(:start)
     ["play", number] => :in_room(:play(parse_number(number)))
+    ["pass"] => :in_room(:pass)
     ["name", color] => :in_room(:name(parse_color(color)))
     ["look"] => :in_room(:look)
     ["walkthrough"] => :in_room(:walkthrough(none))

@@ -2,6 +2,7 @@
 import tasks
 import server/scenarios { checkpoint, close, send_sigterm, wait, write_bytes }
 import ./dice
+import ./game { Game }
 import ./marks { Arrangement, Color }
 
 fn with_server(scenario: fn()) { with_settings([], scenario) }
@@ -394,7 +395,7 @@ test "Ann's color changes nothing that she or a watcher is sent, until it change
 fn play_alone() -> Text {
   var transcript = send("Ann", "start")
   while not transcript.contains("Game over.") {
-    is_her_turn = transcript.ends_with("Type `play NUMBER`.\n")
+    is_her_turn = transcript.ends_with("Type `play NUMBER`, or `pass`.\n")
     expect is_her_turn or transcript.lines().last()?.starts_with("Type `name COLOR`") == true
     transcript.add(send("Ann", if is_her_turn { "play 1" } else { "name red" }))
   }
@@ -537,5 +538,161 @@ test "a person's time starts at their own prompt, after the computer players hav
     expect receive("Ann") == ""
     wait(3s)  // Deadlines are checked once a second.
     expect receive("Ann").starts_with("Time's up")
+  })
+}
+
+test "the help explains passing" with scenarios {
+  with_server(() => {
+    help = send("Ann", "help")
+    expect help.contains("You may pass instead") and help.contains("\n  pass  ")
+  })
+}
+
+// A seed with which Ann's first card says whether anyone is red, and Cy's whether anyone is green.
+fn puzzle_seed() -> u64 {
+  for seed in 0..10_000 {
+    dealt = Game([:red, :red, :red], 0, u64(seed))
+    if dealt.hand_shown_to(0)[0][0].card == :at_least(1, :red)
+        and dealt.hand_shown_to(2)[0][0].card == :at_least(1, :green) {
+      return u64(seed)
+    }
+  }
+
+  panic("those cards are never dealt")
+}
+
+const silence = "The bell rings. Silence. Still in the dark: Ann, Bo and Cy.\n"
+const someone_is_red = "\nRound 1. Ann says: \"At least one of us is red.\"\n"
+
+// Ann starts a game and says that someone is red. The bell is silent, and it's then Bo's turn.
+fn open_the_puzzle() {
+  expect send("Ann", "start\nplay 1").contains("{someone_is_red}The bell rings. Silence.")
+  expect receive("Bo").ends_with("Type `play NUMBER`, or `pass`.\n")
+}
+
+const bo_passes = "\nRound 2. Bo passes.\n"
+const ann_and_bo_know = "The bell rings. Ann and Bo could now be certain. Still in the dark: Cy.\n"
+
+test "a pass is a round with a bell, and they make one step of the walkthrough" with scenarios {
+  with_marks([:red, :red, :green], puzzle_seed(), () => {
+    join(trio)
+    open_the_puzzle()
+    join(["Di"])
+    news = "{bo_passes}{ann_and_bo_know}"
+    for player in trio { _ = receive(player) }
+    expect send("Bo", "PASS").starts_with(news)
+    for hearer in ["Ann", "Cy", "Di"] {
+      expect receive(hearer).starts_with(news)
+      expect send(hearer, "look").contains("{someone_is_red}{silence}{news}")
+    }
+
+    expect send("Ann", "name red").contains("Ann names red, and scores 2 points!")
+    expect send("Bo", "name red").contains("Bo names red, and scores 2 points!")
+    expect send("Cy", "play 1").contains("\nRound 3. Cy says: \"At least one of us is green.\"\n")
+    ending = send("Cy", "name green")
+    expect ending.starts_with("Cy names green, and scores 1 point!")
+    expect ending.lines().filter_map(line => line.strip_prefix("   Arrangements: "))
+      == ["27 -> 19.", "19 -> 7.", "7 -> 2.", "2 -> 1.", "1 -> 1."]
+
+    heading = "3. Bo passed. The bell: only Ann and Bo could be certain."
+    step = send("Cy", "walkthrough 3")
+    expect ending.lines().has(heading) and step.lines()[0] == heading
+    listed = step.lines().filter_map(line => line.strip_prefix("     ")).join(" ")
+    expect listed.words().list().sorted() == ["BRR", "GRR", "RBR", "RGR", "RRR"]
+  })
+}
+
+test "three red islanders learn their color from one statement and two passes" with scenarios {
+  with_marks([:red, :red, :red], puzzle_seed(), () => {
+    join(trio)
+    open_the_puzzle()
+    expect send("Bo", "pass") == "{bo_passes}{silence}Waiting for Cy to play a card.\n"
+    expect send("Cy", "pass")
+      .contains("\nRound 3. Cy passes.\nThe bell rings. Ann, Bo and Cy could now be certain.\n")
+    for player in trio {
+      expect send(player, "name red").contains("{player} names red, and scores 1 point!")
+    }
+
+    ending = receive("Ann")
+    steps = ending.split_text("\n\n").filter(paragraph => paragraph.contains("Arrangements: "))
+    expect steps.size == 4
+    expect steps[2].starts_with("3. Bo passed. The bell: silence.\n   Arrangements: 7 -> 1.\n")
+    expect steps[2].contains(`> Cy thinks: "Am I green? Ann would have been certain. So no."`)
+    expect steps[3]
+      == "4. Cy passed. The bell: everyone could be certain.\n   Arrangements: 1 -> 1."
+  })
+}
+
+test "a computer player that a pass calls names its color before anyone is prompted"
+    with scenarios {
+  with_marks([:green, :red, :red], puzzle_seed(), () => {
+    join(["Ann", "Bo"])
+    _ = send("Ann", "bot kai {each("easy", "sharp")}")
+    open_the_puzzle()
+    expect send("Bo", "pass").lines() == [
+      "",
+      "Round 2. Bo passes.",
+      "The bell rings. Bo and Kai could now be certain. Still in the dark: Ann.",
+      "Kai names red, and scores 2 points!",
+      "You're called! You see: Ann is green, Kai is red.",
+      "Type `name COLOR` for 2 points.",
+    ]
+  })
+}
+
+test "the bell after a pass judges a player who has left, and ends their try" with scenarios {
+  with_marks([:red, :red, :green], puzzle_seed(), () => {
+    join(trio)
+    open_the_puzzle()
+    close("Ann")
+    expect receive("Bo") == "Ann leaves.\n"
+    reply = send("Bo", "pass")
+    expect reply.starts_with(
+      "{bo_passes}{ann_and_bo_know}Ann names no color, and is red. No points.\n"
+    )
+    expect reply.ends_with("Type `name COLOR` for 2 points.\n")
+  })
+}
+
+test "a pass is refused in the same words as a card, and nobody else hears" with scenarios {
+  with_marks([:red, :red, :green], puzzle_seed(), () => {
+    not_your_turn = "It isn't your turn to play a card.\n"
+    join(trio)
+    _ = receive("Di")
+    expect send("Di", "pass") == "First type `join NAME`.\n"
+    expect send("Ann", "pass") == "No game is under way. Type `start` to begin one.\n"
+    expect receive("Bo") == ""
+
+    open_the_puzzle()
+    join(["Di"])
+    for player in trio { _ = receive(player) }
+    expect send("Di", "pass") == "You'll be dealt into the next game.\n"
+    expect send("Cy", "pass") == not_your_turn
+    expect send("Bo", "pass 2") == "I don't understand that. Type `help` for the commands.\n"
+    for hearer in ["Ann", "Cy", "Di"] { expect receive(hearer) == "" }
+
+    expect send("Bo", "pass").contains("You're called!")
+    _ = receive("Di")
+    expect send("Bo", "pass") == not_your_turn
+    expect receive("Di") == ""
+    expect send("Bo", "name red").starts_with("Bo names red, and scores 2 points!")
+  })
+}
+
+test "a pass starts the next turn's time, and one that's refused doesn't" with scenarios {
+  with_server(() => {
+    join(trio)
+    _ = start_game(trio)
+    for player in trio {
+      wait(4m)
+      expect send(player, "pass").contains("{player} passes.\n{silence}")
+    }
+
+    wait(4m)
+    for player in trio { expect not receive(player).contains("Time's up") }
+    expect send("Ann", "pass") == "Another pass would tell nobody anything. Type `play NUMBER`.\n"
+    wait(1m + 1s)  // Deadlines are checked once a second.
+    expect receive("Bo")
+      .starts_with("Time's up, so the first card is played.\n\nRound 4. Ann says:")
   })
 }

@@ -124,6 +124,10 @@ pub fn Room.act(edit self, client: ClientId, action: Action) fails Refusal {
       seat = @seat_of(client)
       @sitting().game.play(seat, number)
     }
+    :pass => {
+      seat = @seat_of(client)
+      @sitting().game.pass(seat)
+    }
     :name(color) => {
       seat = @seat_of(client)
       @sitting().game.name(seat, color)

@@ -24,6 +24,10 @@ const help = """
   evidence too, and so is a silence. Everyone is judged just before the bell, so
   what you learn from it counts at the next one.
 
+  You may pass instead, and keep your cards. Nothing is read out, but the bell
+  still rings, and is evidence as ever. If as many passes in a row as there are
+  players rule nothing out and call nobody, a card has to be played next.
+
   If you're called, you have one try at naming your color. It's worth 1 point,
   and 1 more for each rival who is still in the dark. The rest play on.
 
@@ -40,6 +44,7 @@ const help = """
     dismiss NAME      send a computer player away, between games
     start             begin a game with everyone in the room
     play NUMBER       play a card from your hand
+    pass              play no card on your turn, and just let the bell ring
     name COLOR        name your color, once you've been called
     look              show what you see, what's been said and your hand
     walkthrough [N]   go through the last game again, or one step of it in full

@@ -114,7 +114,7 @@ async def play_game(reader, writer, seat, players, people):
             assert (len(mine) == 1) == (me not in in_the_dark), (line, me, mine)
             worlds = where_uncertain(worlds, in_the_dark)
             stake = 1 + len(in_the_dark)
-        elif line == "Type `play NUMBER`.":
+        elif line == "Type `play NUMBER`, or `pass`.":
             assert me in in_the_dark
             public = [w for w in worlds if all(color_of(w, name) == shown[name] for name in shown)]
             check_hand(hand, public, seen)

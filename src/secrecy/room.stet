@@ -148,6 +148,7 @@ fn Room.change_for(self, request: Request) -> game.Change? {
   match request {
     :leave(_) => :leave(try @seat_behind(request))
     :act(_, :play(number)) => :play(try @seat_behind(request), number)
+    :act(_, :pass) => :pass(try @seat_behind(request))
     :act(_, :name(color)) => :name(try @seat_behind(request), color)
     else => none
   }
