@@ -252,12 +252,13 @@ test "when everyone starts at once, one game begins" with scenarios {
   })
 }
 
-test "when everyone plays at once, they all hear the same history" with scenarios {
+test "when everyone plays or passes at once, they all hear the same history" with scenarios {
   with_server(() => {
     join(trio)
     colors = start_game(trio)
+    (move, verb) = each(("play 1", "says:"), ("pass", "passes."), ("pass\nplay 1", "passes."))
     replies = simulate(only: [], () => tasks.map_index(3, at => {
-      send(trio[at], "play 1\nname {colors[at]}\n".repeat(3))
+      send(trio[at], "{move}\nname {colors[at]}\n".repeat(3))
     }))
 
     histories = List.filled_by(3, at => {
@@ -268,7 +269,7 @@ test "when everyone plays at once, they all hear the same history" with scenario
         .join("\n")
     })
 
-    expect histories[0].starts_with("Round 1. Ann says:")
+    expect histories[0].starts_with("Round 1. Ann {verb}")
     expect histories.all(history => history == histories[0])
   })
 }

@@ -8,8 +8,15 @@ const people: List<Name> = ["Ann", "Bo", "Cy", "Di", "Ed", "Flo", "Gus"]
 type Someone = Int where 0 <= it <= max_players
 type CardNumber = Int where 1 <= it <= 3
 
-// `take_turn` is made by whomever the game is waiting for, so that games get somewhere.
-type Move = take_turn(CardNumber, Color) | act(Someone, Action) | come_or_go(Someone) | time_out
+// `take_turn` and `pass_turn` are made by whomever the game is waiting for, so that games get
+// somewhere.
+type Move =
+  | take_turn(CardNumber, Color)
+  | pass_turn
+  | act(Someone, Action)
+  | come_or_go(Someone)
+  | time_out
+
 type Moves = List<Move> where it.size <= 12
 type Truth = List<Color> where min_players <= it.size <= max_players
 
@@ -40,6 +47,11 @@ fn Room.make(edit self, move: Move) -> List<Message> {
         }
 
         if game.phase() == :speaking(seat) { return @make(:act(Int(reader.client), :play(number))) }
+      }
+    }
+    :pass_turn => for reader in readers(@members) {
+      if reader.seat is some(seat) and @sitting().game.phase() == :speaking(seat) {
+        return @make(:act(Int(reader.client), :pass))
       }
     }
     :act(someone, action) => if @has(someone) {
@@ -79,6 +91,7 @@ const every_action: List<Action> = [
   :play(2),
   :play(3),
   :play(4),
+  :pass,
   :bot("Kai", :sharp),
   :dismiss("Bo"),
 ]

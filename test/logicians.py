@@ -4,7 +4,8 @@
 Each bot is a perfect logician that has only the words it was sent. It works out for itself who
 should be called at each ring of the bell, and what its own color is. So this checks the wording of
 the cards and the announcements, as well as the logic behind them. These bots join as people do, and
-some rooms have the server's own computer players as well.
+some rooms have the server's own computer players as well. They pass on none, half or all of their
+turns, depending on the room.
 """
 import asyncio
 import itertools
@@ -65,6 +66,10 @@ def where_uncertain(worlds, names):
     return [w for w in worlds if names == {NAMES[s] for s in range(len(w)) if views[view(w, s)] > 1}]
 
 
+def where_shown(worlds, shown):
+    return [w for w in worlds if all(color_of(w, name) == shown[name] for name in shown)]
+
+
 def check_hand(hand, worlds, seen):
     """Whatever color I wear, each card shows one true side. No side is shown that can't be true,
     and no card is held whose true side is already public."""
@@ -84,15 +89,27 @@ def scores_in(line):
     return [(name, int(points)) for name, points in re.findall(r"(\w+) (\d+)", line)]
 
 
-async def play_game(reader, writer, seat, players, people):
+async def play_game(reader, writer, seat, players, people, pass_rate):
     """Returns everyone's points, and the running totals in the order that the server gives them."""
     me = NAMES[seat]
     worlds = list(itertools.product(COLORS, repeat=players))
     in_the_dark = set(NAMES[:players])
     seen = stake = None
     hand, chosen, shown, points = [], None, {}, {}
+    rounds, idle_passes, is_after_pass = 0, 0, False
+
+    def play_a_card():
+        number = random.randint(1, len(hand))
+        writer.write(f"play {number}\n".encode())
+        return hand[number - 1]
+
     while True:
         line = (await reader.readuntil()).decode().rstrip("\n")
+        if line.startswith("Round "):
+            rounds += 1
+            assert line.startswith(f"Round {rounds}. "), line
+            is_after_pass = line.endswith(" passes.")
+
         if line.startswith("You see: "):
             marks = dict(re.findall(r"(\w+) is (\w+)", line))
             assert me not in marks
@@ -106,21 +123,30 @@ async def play_game(reader, writer, seat, players, people):
         elif said := re.fullmatch(r'Round \d+\. (\w+) says: "(.*)"', line):
             assert said[1] != me or said[2] in chosen, (line, chosen)
             worlds = where_true(worlds, said[2])
+        elif passed := re.fullmatch(r"Round \d+\. (\w+) passes\.", line):
+            assert passed[1] in NAMES[:people] and idle_passes < players, line
+            assert passed[1] != me or not chosen, line
         elif line.startswith("The bell rings."):
             called, _, rest = line.partition("Still in the dark")
             assert names_in(called) == in_the_dark - names_in(rest), line
             in_the_dark = names_in(rest)
             mine = [world[seat] for world in worlds if view(world, seat) == seen]
             assert (len(mine) == 1) == (me not in in_the_dark), (line, me, mine)
-            worlds = where_uncertain(worlds, in_the_dark)
+            before, worlds = worlds, where_uncertain(worlds, in_the_dark)
+            is_idle = not names_in(called) and where_shown(worlds, shown) == where_shown(before, shown)
+            idle_passes = idle_passes + 1 if is_after_pass and is_idle else 0
             stake = 1 + len(in_the_dark)
         elif line == "Type `play NUMBER`, or `pass`.":
             assert me in in_the_dark
-            public = [w for w in worlds if all(color_of(w, name) == shown[name] for name in shown)]
-            check_hand(hand, public, seen)
-            number = random.randint(1, len(hand))
-            chosen = hand[number - 1]
-            writer.write(f"play {number}\n".encode())
+            check_hand(hand, where_shown(worlds, shown), seen)
+            if random.random() < pass_rate:
+                chosen = []
+                writer.write(b"pass\n")
+            else:
+                chosen = play_a_card()
+        elif line.startswith("Another pass would tell nobody anything."):
+            assert idle_passes == players
+            chosen = play_a_card()
         elif line.startswith("Type `name COLOR`"):
             [color] = mine
             writer.write(f"name {color}\n".encode())
@@ -158,7 +184,7 @@ async def play_room(port, room, players, levels=()):
     totals = Counter()
     for _ in range(GAMES_PER_ROOM):
         clients[0][1].write(b"start\n")
-        games = [play_game(*client, seat, players, people) for seat, client in enumerate(clients)]
+        games = [play_game(*client, seat, players, people, room % 3 / 2) for seat, client in enumerate(clients)]
         [(points, ranking), *others] = await asyncio.gather(*games)
         assert all(other == (points, ranking) for other in others)
         totals.update(points)
