@@ -2,7 +2,7 @@
 part of game
 
 // A game begins with its hands dealt. Every change keeps them so, and leaves the game no further
-// from its end. Each card that's played, and each time that runs out, brings it nearer.
+// from its end. Each card that's played, each pass and each time that runs out brings it nearer.
 pub proof fn nears_its_end(game: Game, change: Change) {
   require game.is_dealt()
   claim if outcome_of(game, change) is some(outcome) {
@@ -12,17 +12,14 @@ pub proof fn nears_its_end(game: Game, change: Change) {
   claim if outcome_of(game, change) is some(outcome)
       and outcome.refusal is none
       and game.phase() is not :over
-      and change is :play(_, _) | :time_out {
+      and change is :play(_, _) | :pass(_) | :time_out {
     outcome.game.distance() < game.distance()
   }
 
   next = outcome_of(game, change)?.game else return
   prove next.is_dealt() by { cases change }
   prove next.island.knowledge.possible.size <= game.island.knowledge.possible.size
-  if game.phase() is :speaking(seat) {
-    prove game.standings[seat] is :wondering
-    prove game.distance() == 2 * game.island.knowledge.possible.size + 2
-  }
+  if game.phase() is :speaking(seat) { prove game.standings[seat] is :wondering }
 }
 
 // Would this card rule something out, unless a single arrangement is left?
@@ -43,13 +40,16 @@ spec fn Game.is_dealt(self) -> Bool {
   }
 }
 
-// There can't be more cards played and times run out than this, before the game is over.
+// There can't be more turns taken and times run out than this, before the game is over. Anything
+// that's learned outweighs all the idle passes that may follow it.
 spec fn Game.distance(self) -> Int {
   claim result >= 0
 
-  is_anyone_wondering = any standing in @standings { standing is :wondering }
+  unknowns = @island.knowledge.possible.size + @wondering_count()
   is_anyone_called = any standing in @standings { standing is :called(_) }
-  2 * @island.knowledge.possible.size
-    + (if is_anyone_wondering { 2 } else { 0 })
+  (marks.max_players + 2) * unknowns
+    + max(@standings.size - @idle_passes, 0)
     + (if is_anyone_called { 1 } else { 0 })
 }
+
+spec fn Game.wondering_count(self) -> Int { @standings.count(standing => standing is :wondering) }

@@ -225,7 +225,7 @@ pub fn Game.play(edit self, seat: Seat, number: Int) fails Refusal {
   claim if succeeds and is_solved(before.island.knowledge) { not @standings.has(:wondering) }
 
   // The turn passes on, and the card is replaced with the help of nothing but what's public.
-  claim if succeeds { @is_dealt() }
+  claim if succeeds { @is_dealt() and @idle_passes == 0 }
   claim if succeeds {
     @next_seat == (seat + 1) % @standings.size
       and @has_left == before.has_left
@@ -255,6 +255,43 @@ pub fn Game.play(edit self, seat: Seat, number: Int) fails Refusal {
 
 // Takes a turn with nothing read out, and announces who is then certain.
 pub fn Game.pass(edit self, seat: Seat) fails Refusal {
+  spec before = old self
+  spec heard = before.events.size
+
+  // The speaker can pass until there has been an idle pass for each seat, and nobody else can.
+  claim succeeds
+    == (before.phase() == :speaking(seat) and before.idle_passes < before.standings.size)
+  claim if fails { identical(self, before) }
+
+  // It's a round, in which the bell rings as it does after a card.
+  claim if succeeds { @ends_with_bell(heard + 1, before) }
+  claim if succeeds {
+    @rounds == before.rounds + 1 and @events[heard] == :passed(@rounds, seat)
+  }
+
+  // The pass is no evidence, so the bell is the one that the history without it calls for.
+  claim if succeeds {
+    is_bell(@events[heard + 1], before, before.island.knowledge.history)
+  }
+
+  // It counts as idle just when it calls nobody and rules nothing out.
+  claim if succeeds {
+    is_idle = @standings == before.standings
+      and @island.knowledge.possible.size == before.island.knowledge.possible.size
+    @idle_passes == before.idle_passes + if is_idle { 1 } else { 0 }
+  }
+
+  // The turn moves on, and spent cards are replaced with the help of nothing but what's public.
+  claim if succeeds { @is_dealt() }
+  claim if succeeds {
+    @next_seat == (seat + 1) % @standings.size
+      and @has_left == before.has_left
+      and identical(
+        (@hands, @shuffler),
+        refilled(before.hands, before.shuffler, cards_to_deal(@island.knowledge)),
+      )
+  }
+
   @check_turn(seat)
 
   // Every game has to end, and by now the turn has gone all the way around with nothing changed.
@@ -284,6 +321,11 @@ fn Game.end_turn(edit self, seat: Seat) {
   spec before = old self
   spec heard = before.events.size
   claim @ends_with_bell(heard, before)
+  claim @next_seat == (seat + 1) % @standings.size and @is_dealt()
+  claim identical(
+    (@hands, @shuffler),
+    refilled(before.hands, before.shuffler, cards_to_deal(@island.knowledge)),
+  )
 
   @next_seat = (seat + 1) % @standings.size
   @call_the_certain()

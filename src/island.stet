@@ -36,7 +36,18 @@ pub fn Island.read_out(edit self, speaker: Seat, card: Card) -> Statement {
 }
 
 // Everyone hears that a player passes, but that's no evidence about the marks.
-pub fn Island.pass(edit self, speaker: Seat) { @knowledge.learn(:passed(speaker)) }
+pub fn Island.pass(edit self, speaker: Seat) {
+  claim @knowledge.possible.size == old @knowledge.possible.size
+  claim every seat: Int {
+    is_certain(@knowledge.players, @knowledge.history, @truth, seat)
+      == is_certain(@knowledge.players, (old self).knowledge.history, @truth, seat)
+  }
+
+  claim @knowledge.history == (old self).knowledge.history + [:passed(speaker)]
+  claim @truth == old @truth
+
+  @knowledge.learn(:passed(speaker))
+}
 
 // Announces who is certain, and returns that for each seat.
 pub fn Island.announce(edit self) -> List<Bool> {

@@ -62,6 +62,9 @@ fn steps_of(game: Game) -> List<Step> {
     evidence is :shown(_, _) | :passed(_) or any step in result { step.at == at }
   }
 
+  // A pass has no step apart from its bell's.
+  claim every step in result { step.evidence is not :passed(_) }
+
   // Each arrangement that was ruled out is accounted for.
   claim every arrangement: Arrangement {
     if arrangement.size == players and not fits(players, history, arrangement) {
@@ -71,9 +74,12 @@ fn steps_of(game: Game) -> List<Step> {
 
   known = game.island.knowledge
   replayed = replay(known.players, known.history)
-  steps = replayed.filter(
-    step => step.evidence is :said(_, _) | :announced(_) or not step.ruled_out.is_empty()
-  )
+  steps = replayed.filter(step => match step.evidence {
+    :said(_, _) | :announced(_) => true
+    :passed(_) => false
+    :shown(_, _) => not step.ruled_out.is_empty()
+  })
+
   prove every arrangement: Arrangement {
     if arrangement.size == players and not fits(players, history, arrangement) {
       any step in steps { step.ruled_out.has(arrangement) }

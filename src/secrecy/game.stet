@@ -60,6 +60,7 @@ pub proof fn keeps_secret(game: Game, twin: Game, change: Change) {
   prove game.phase() == twin.phase()
   match change {
     :play(seat, number) => play_keeps_secret(game, twin, seat, number)
+    :pass(seat) => pass_keeps_secret(game, twin, seat)
     :time_out if game.phase() is :speaking(seat) => play_keeps_secret(game, twin, seat, 1)
     :time_out if game.phase() is :naming and next.might_be(next_twin) => {
       prove next.standings == next_twin.standings
@@ -94,26 +95,66 @@ proof fn play_keeps_secret(game: Game, twin: Game, seat: Seat, number: Int) {
   next_twin = outcome_of(twin, :play(seat, number))?.game else return
   if outcome.refusal is not none or not next.might_be(next_twin) { return }
 
-  players = game.standings.size
   heard = game.events.size
+
+  // The statement is true of both.
+  fits_earlier(
+    game.standings.size,
+    next.island.knowledge.history,
+    twin.island.true_marks(),
+    heard + 1,
+  )
+  prove next.events[heard] == next_twin.events[heard]
+  bell_keeps_secret(game, twin, next, next_twin, heard + 1)
+}
+
+proof fn pass_keeps_secret(game: Game, twin: Game, seat: Seat) {
+  require game.is_twin_of(twin)
+  claim if outcome_of(game, :pass(seat)) is some(outcome)
+      and outcome_of(twin, :pass(seat)) is some(other) {
+    outcome.matches(other)
+  }
+
+  outcome = outcome_of(game, :pass(seat)) else return
+  next = outcome.game
+  next_twin = outcome_of(twin, :pass(seat))?.game else return
+  prove game.phase() == twin.phase()
+  if outcome.refusal is not none or not next.might_be(next_twin) { return }
+
+  bell_keeps_secret(game, twin, next, next_twin, game.events.size + 1)
+
+  // The pass is idle in both or in neither.
+  prove game.island.knowledge.possible == twin.island.knowledge.possible
+  prove next.island.knowledge.possible == next_twin.island.knowledge.possible
+  prove next.idle_passes == next_twin.idle_passes
+}
+
+// Twins have each taken a turn, and heard the same up to its bell, which is at this position.
+proof fn bell_keeps_secret(game: Game, twin: Game, next: Game, next_twin: Game, at: Int) {
+  require game.is_twin_of(twin), next.might_be(next_twin)
+  require next.island.true_marks() == game.island.true_marks()
+  require next_twin.island.true_marks() == twin.island.true_marks()
+  require next.ends_with_bell(at, game), next_twin.ends_with_bell(at, twin)
+  require next.events[..at] == next_twin.events[..at]
+  claim next.events == next_twin.events and next.standings == next_twin.standings
+  claim next.island.knowledge.history == next_twin.island.knowledge.history
+  claim cards_to_deal(next.island.knowledge) == cards_to_deal(next_twin.island.knowledge)
+
+  players = game.standings.size
   history = next.island.knowledge.history
   truth = game.island.true_marks()
   other = twin.island.true_marks()
-
-  // The statement is true of both.
-  fits_earlier(players, history, other, heard + 1)
-  prove next.events[heard] == next_twin.events[heard]
-  prove history[..heard + 1] == next_twin.island.knowledge.history[..heard + 1]
+  prove history[..at] == next_twin.island.knowledge.history[..at]
 
   // The announcement is true of both.
-  fits_earlier(players, history, other, heard + 2)
-  fits_earlier(players, history, truth, heard + 2)
+  fits_earlier(players, history, other, at + 1)
+  fits_earlier(players, history, truth, at + 1)
   prove every player in 0..players {
-    is_certain(players, history[..heard + 1], truth, player)
-      == is_certain(players, history[..heard + 1], other, player)
+    is_certain(players, history[..at], truth, player)
+      == is_certain(players, history[..at], other, player)
   }
 
-  prove next.events[heard + 1] == next_twin.events[heard + 1]
+  prove next.events[at] == next_twin.events[at]
   prove next.standings == next_twin.standings
 
   // So is each mark that's shown.
