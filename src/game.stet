@@ -122,6 +122,7 @@ spec fn reports(event: Event, evidence: Evidence, players: Int) -> Bool {
 pub fn Game.new(truth: Arrangement, opener: Seat, seed: u64) -> Game {
   claim result.island.true_marks() == truth and result.events.is_empty() and result.is_dealt()
   claim every standing in result.standings { standing is :wondering }
+  claim result.idle_passes == 0
 
   var game = Game {
     island: Island(truth),
