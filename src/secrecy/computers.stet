@@ -121,15 +121,9 @@ proof fn next_move_keeps_secret(game: Game, twin: Game, levels: [Level?]) {
   other = after_next_computer(twin, levels) else return
   if not next.might_be(other) or not next.has_same_sharp_cards(other, levels) { return }
   (seat, level) = game.next_computer(levels) else return
-  heard = game.events.size
   change = change_made(game, seat, level) else return
   twin_change = change_made(twin, seat, level) else return
-  if game.standings[seat] is :called(_) {
-    shown_marks_fit(next, other)
-    prove next.events[heard] is :named(player, _, color, _)
-      and player == seat
-      and color == game.island.true_marks()[seat]
-  }
+  if game.standings[seat] is :called(_) { shown_marks_fit(next, other) }
 
   // A color that's named is shown, an easy player's card is its first, and a sharp one's is heard.
   prove change == twin_change

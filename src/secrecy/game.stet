@@ -64,20 +64,7 @@ pub proof fn keeps_secret(game: Game, twin: Game, change: Change) {
     :time_out if game.phase() is :speaking(seat) => play_keeps_secret(game, twin, seat, 1)
     :time_out if game.phase() is :naming and next.might_be(next_twin) => {
       prove next.standings == next_twin.standings
-      prove next.events.size == next_twin.events.size
       shown_marks_fit(next, next_twin)
-      prove every at in game.events.size..next.events.size {
-        next.events[at] is :named(seat, none, _, 0)
-          and next_twin.events[at] is :named(same, none, _, 0)
-          and seat == same
-      }
-
-      prove every at in game.events.size..next.events.size {
-        next.events[at] == next_twin.events[at]
-      }
-
-      prove next.events == next_twin.events
-      prove next.island.knowledge.history == next_twin.island.knowledge.history
     }
     else => {}
   }
@@ -104,6 +91,8 @@ proof fn play_keeps_secret(game: Game, twin: Game, seat: Seat, number: Int) {
     twin.island.true_marks(),
     heard + 1,
   )
+
+  // So the same side is read out in both.
   prove next.events[heard] == next_twin.events[heard]
   bell_keeps_secret(game, twin, next, next_twin, heard + 1)
 }
@@ -155,12 +144,9 @@ proof fn bell_keeps_secret(game: Game, twin: Game, next: Game, next_twin: Game, 
   }
 
   prove next.events[at] == next_twin.events[at]
-  prove next.standings == next_twin.standings
 
   // So is each mark that's shown.
   shown_marks_fit(next, next_twin)
-  prove next.events == next_twin.events
-  prove history == next_twin.island.knowledge.history
   same_cards_to_deal(next.island.knowledge, next_twin.island.knowledge)
 }
 
