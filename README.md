@@ -23,6 +23,7 @@ from keeping a place that they don't use.
 | `dismiss kai` | Send a computer player away, between games |
 | `start` | Begin a game with everyone in the room |
 | `play 2` | Play a card on your turn |
+| `pass` | Play no card on your turn, and just let the bell ring |
 | `name red` | Name your color, once you've been called |
 | `look` | See the other marks, the history and your hand |
 | `walkthrough`, or `walkthrough 3` | Go through the finished game again, or list all that one step ruled out |
@@ -41,7 +42,12 @@ until all have been called. So you want a card that tells you a lot and your riv
     Round 1. Ann says: "At least one of Ann and Bo is blue."
     The bell rings. Ann could now be certain. Still in the dark: Bo and Cy.
 
-The closing walkthrough explains each step. Here the marks were blue, green and blue:
+If every card would help a rival more than you, `pass` and keep your cards. Nothing is read out, but
+the bell still rings, and is evidence as any bell is. So the old puzzle can happen: one statement,
+and then nothing but bells until the islanders know. So that every game ends, a card has to be played
+once as many passes in a row as the game has seats have ruled nothing out and called nobody.
+
+The closing walkthrough explains each step. In the round above, the marks were blue, green and blue:
 
     2. The bell: only Ann could be certain.
        Arrangements: 15 -> 6.
@@ -58,6 +64,7 @@ A computer player sees what a person in its seat would, moves at once, and alway
 color. An `easy` one plays its first card. A `sharp` one tries each card in each color that it might
 be wearing, and plays the one that would score it the most in all at the next bell. Its choice
 may hint at the marks that it sees, as a person's may, but the bell only goes by what's read out.
+Neither kind ever passes.
 
 Between games, the one that was added last gives up its place in a full room to a person. The room
 ends when its last person leaves.
@@ -85,6 +92,10 @@ being made and disconnects whoever asked for it.
   statement and then one announcement, and ends the try of anyone it calls who has left.
 - `play N` reads out the true side of the card that's numbered N in its player's hand, and that side
   is one of those listed for it. Putting the numbered cards into a message is only tested.
+- The speaker can pass, up to the limit on passes that achieve nothing, and nobody else can. That
+  makes one round and one announcement, as a card does. The pass is no evidence: the bell finds just
+  those certain who were so by the history before it.
+- That limit only stops a pass whose bell could call nobody and rule nothing out, whatever the marks.
 - The announcement names exactly those who are certain and hadn't been called, and leaves exactly
   those who aren't certain in the dark. Just those it names are called, for 1 point plus 1 for each
   who is in the dark. Turning its seats into names is only tested.
@@ -114,17 +125,17 @@ being made and disconnects whoever asked for it.
 
 **Every game ends** (src/ending.stet)
 - Everyone always has a card, and each card rules something out until one arrangement is left. Only
-  so many cards can be played, and timeouts happen, before a game is over. That the timer goes off
-  is only tested.
+  so many cards, passes and timeouts can come before a game is over. That the timer goes off is only
+  tested.
 
 **Computer players** (src/computer.stet, src/autoplay.stet, src/secrecy/computers.stet)
 - They never peek. Given the same marks in view, the same hand and the same public knowledge, one
   plays the same card or names the same color, whatever its own mark and the other hands are.
 - Whenever a room hands over its messages, its game isn't waiting for a computer player, and their
   run of moves always ends. That the server has the room do so after every change is only tested.
-- Each of their moves is one that a person could have made. Those who are called go in seat order,
-  name their true colors and win the stake. Their moves never win points for a person, or end the
-  try of one who is waiting to answer.
+- Each of their moves is one that a person could have made, and none is a pass. Those who are called
+  go in seat order, name their true colors and win the stake. Their moves never win points for a
+  person, or end the try of one who is waiting to answer.
 - An easy one plays its first card. A sharp one plays the card that's worth most, with ties going to
   the fewest rivals called and then the lowest number, and it judges each bell that it supposes as
   the real one is judged. Adding those bells up into a worth and a count of rivals is only tested.
@@ -136,17 +147,21 @@ being made and disconnects whoever asked for it.
 - Each statement, each announcement and every other step that ruled something out has a numbered
   paragraph, once and in order. So every arrangement that was ruled out belongs to one of them. What
   a paragraph says, and joining the paragraphs up, are only tested.
+- That goes for the bell after a pass too, and the pass has no paragraph apart from that one. That
+  its heading says who passed is only tested.
 
 ## What's only tested
 
 - All the wording, including that a card's words mean what the server takes them to mean, and the
   walkthrough's reasons and counts. In test/logicians.py, bots play the built server from its words
-  alone, with and without its computer players, and check each hand, announcement, score, winner and
-  ranking against their own reasoning.
+  alone, with and without passes and computer players, and check each hand, announcement, refused
+  pass, score, winner and ranking against their own reasoning.
 - That the whole server keeps your color secret, by playing games that differ in one mark side by
   side (src/main.tests, and with generated moves, src/room.tests).
 - That a room hears each event once, and its totals, as people come and go (src/room.tests).
-- That the walkthrough retells each statement and silence as it was heard (src/walkthrough.tests).
+- That the walkthrough retells each statement, pass and silence as it was heard
+  (src/walkthrough.tests).
+- That a player who passes keeps each card whose true side isn't yet public (src/game.tests).
 - Who speaks first, the order of turns, and that a player who leaves, keeps quiet or stops reading
   holds nobody up for longer than the time for a move.
 - A sharp player's choice, against a model that really plays each card (src/game.tests), and that
