@@ -71,57 +71,61 @@ ends when its last person leaves.
 
 ## What's proved
 
-Each proof is about calls that return. They don't rule out a panic, which undoes the change that was
-being made and disconnects whoever asked for it.
+The proofs are about the game and its room. It's only tested that what you type becomes your move in
+your room, that the server's words say what happened, and that they reach the right connection. The
+proofs don't rule out an internal error (a panic), which undoes the command and disconnects whoever
+typed it.
+
+Below, an arrangement is one way that all the marks might be colored, and the history is all that
+everyone has heard in the game.
 
 **Certainty** (src/knowledge.stet, src/island.stet)
-- The arrangements that the server counts as possible are exactly those that fit the public history,
-  including every announcement and silence.
+- The arrangements that the server counts as possible are exactly those that fit the history,
+  including every bell, silent or not.
 - The bell finds a player certain exactly when all the arrangements that fit their view and the
   history give them one color. All are judged by the history as it was before that bell.
-- The true arrangement is never eliminated, the side of a card that's read out is the true one, and
-  a player's true color is always among those left open to them. What each card means is only
-  tested.
+- The true arrangement is never ruled out, so sound reasoning never rules out your true color.
+- The side of a card that's read out is the true one. What each card means is only tested.
 
 **The draw** (src/marks.stet, src/room.stet)
 - Each mark comes from a three-way roll of its own, so any arrangement may be drawn. The cards' seed
   is drawn apart from the marks. This trusts the system's random numbers.
 
 **A turn** (src/game.stet, src/narration.stet)
-- The speaker can play any card in their hand, and nobody else can play. That makes exactly one
-  statement and then one announcement, and ends the try of anyone it calls who has left.
-- `play N` reads out the true side of the card that's numbered N in its player's hand, and that side
-  is one of those listed for it. Putting the numbered cards into a message is only tested.
-- The speaker can pass, up to the limit on passes that achieve nothing, and nobody else can. That
-  makes one round and one announcement, as a card does. The pass is no evidence: the bell finds just
-  those certain who were so by the history before it.
-- That limit only stops a pass whose bell could call nobody and rule nothing out, whatever the marks.
-- The announcement names exactly those who are certain and hadn't been called, and leaves exactly
-  those who aren't certain in the dark. Just those it names are called, for 1 point plus 1 for each
-  who is in the dark. Turning its seats into names is only tested.
+- On your turn you can play any card in your hand, and nobody else can play. That makes exactly one
+  statement and then one bell.
+- Playing card N reads out the true side of the card that's numbered N in your hand, and that side
+  is one of those that your hand lists for it.
+- On your turn you can pass, up to the limit on passes in a row, and nobody else can. That makes one
+  round and one bell, as a card does. The pass is no evidence: its bell goes by the history before
+  it.
+- That limit only stops a pass whose bell would call nobody and rule nothing out, in every
+  arrangement that's still possible.
+- The bell calls exactly those who are certain and hadn't been called, and leaves exactly those who
+  aren't certain in the dark. A call is worth 1 point plus 1 for each who is in the dark. Anyone it
+  calls who has left scores nothing, and isn't waited for.
 - The game's record of what was heard matches the history that everyone is judged by, item for item.
   That each item is sent to the whole room is only tested.
 
 **Scores** (src/game.stet, src/room.stet)
-- Naming a color is accepted exactly when the player is called. It ends their try, wins the stake
-  only for their true color, and changes nobody else's standing. Nobody has two tries, nothing else
-  wins points, and a score never changes.
+- You can name a color exactly when you've been called and haven't had your try. That wins the
+  call's points only for your true color, and changes nobody else's call or score. Nobody has two
+  tries, nothing else wins points, and a score never changes.
 - The winners are exactly those who scored and whom nobody beat, and the running totals are ranked
-  from the highest down. Printing them, and that a total counts each score once, are only tested.
+  from the highest down. That a total counts each score once is only tested.
 
 **Your color is secret** (src/secrecy/)
-- Take two games that differ only in marks that you can't see. For as long as both fit what everyone
-  has heard, the room sends you exactly the same words in both: the opening, your hand, every
-  prompt, `look` and every refusal, whoever joins, leaves, acts or runs out of time. That holds for
-  someone who is watching too, who sees no marks. It stops when the game is over, as the walkthrough
-  then shows every mark.
-- That holds with computer players in the game. A sharp one picks its card by the marks that it sees,
-  so it's proved for as long as the sharp ones are heard to play the same cards in both games.
+- Take two games that differ only in marks that you can't see, and in which people do the same
+  things. For as long as both sets of marks fit the history, the room sends you exactly the same
+  words in both: the opening, your hand, every prompt, `look` and every refusal, whoever joins,
+  leaves, acts or runs out of time. That holds for someone who is watching too, who sees no marks.
+  It stops when the game is over, as the walkthrough then shows every mark.
+- That holds with computer players too, for as long as the sharp ones play the same cards in both
+  games. A sharp player sees your mark, as a person does, so the moves of either may hint at it.
 - Nobody gets a seat or changes theirs during a game, so the marks that you can't see stay the same.
   No step of the walkthrough can be had until the game is over.
-- The proof starts once the marks and the seed are drawn, and ends at the messages that a room hands
-  over. Getting each line to the right room, and each message to the right connection, is only
-  tested. Nothing checks how long a reply takes, or stops one person from joining twice.
+- Nothing checks whether the time that a reply takes gives a mark away, or stops one person from
+  joining twice.
 
 **Every game ends** (src/ending.stet)
 - Everyone always has a card, and each card rules something out until one arrangement is left. Only
@@ -129,26 +133,27 @@ being made and disconnects whoever asked for it.
   tested.
 
 **Computer players** (src/computer.stet, src/autoplay.stet, src/secrecy/computers.stet)
-- They never peek. Given the same marks in view, the same hand and the same public knowledge, one
-  plays the same card or names the same color, whatever its own mark and the other hands are.
-- Whenever a room hands over its messages, its game isn't waiting for a computer player, and their
-  run of moves always ends. That the server has the room do so after every change is only tested.
+- They never peek. Given the same marks in view, the same hand and the same history, one plays the
+  same card or names the same color, whatever its own mark and the other hands are.
+- Before a room sends anything, its computer players make all the moves that are due from them, and
+  that run of moves always ends. That this happens after every change is only tested.
 - Each of their moves is one that a person could have made, and none is a pass. Those who are called
-  go in seat order, name their true colors and win the stake. Their moves never win points for a
-  person, or end the try of one who is waiting to answer.
-- An easy one plays its first card. A sharp one plays the card that's worth most, with ties going to
-  the fewest rivals called and then the lowest number, and it judges each bell that it supposes as
-  the real one is judged. Adding those bells up into a worth and a count of rivals is only tested.
+  go in seat order, name their true colors and score. Their moves never win points for a person, or
+  end the try of a person who has yet to answer.
+- An easy one plays its first card. A sharp one picks the card that it rates highest, with ties going
+  to the fewest rivals called and then the lowest number. It judges each bell that it imagines as
+  the real one is judged. That it rates the cards that it really holds, and adds up their points and
+  rivals correctly, is only tested.
 - A join or a `bot` that's refused changes nothing in the room. One that's accepted never removes a
   person, and removes nobody during a game. Which computer player makes way is only tested.
 
 **The walkthrough** (src/walkthrough.stet)
-- The replay finds, for each step, exactly the arrangements that fitted before it and not after.
-- Each statement, each announcement and every other step that ruled something out has a numbered
-  paragraph, once and in order. So every arrangement that was ruled out belongs to one of them. What
-  a paragraph says, and joining the paragraphs up, are only tested.
-- That goes for the bell after a pass too, and the pass has no paragraph apart from that one. That
-  its heading says who passed is only tested.
+- For each step, it finds exactly the arrangements that fitted before that step and not after.
+- Each statement, each bell and each showing of a mark that ruled something out has a numbered
+  paragraph, once and in order. A pass shares the paragraph of its bell. So every arrangement that
+  was ruled out belongs to one of them.
+- What you read is only tested: each paragraph's heading, counts and reasons, joining the paragraphs
+  up, and the full list that `walkthrough N` prints.
 
 ## What's only tested
 
