@@ -697,3 +697,85 @@ test "a pass starts the next turn's time, and one that's refused doesn't" with s
       .starts_with("Time's up, so the first card is played.\n\nRound 4. Ann says:")
   })
 }
+
+// Ann, Bo and Cy join, and play the puzzle until Bo has scored 2 points and it's Cy's turn.
+fn with_bo_ahead(scenario: fn()) {
+  with_marks([:red, :red, :green], puzzle_seed(), () => {
+    join(trio)
+    open_the_puzzle()
+    _ = send("Bo", "pass")
+    _ = send("Ann", "name blue")
+    expect send("Bo", "name red").contains("Bo names red, and scores 2 points!")
+    scenario()
+  })
+}
+
+const first_totals = "Running totals: Bo 2, Cy 1, Ann 0."
+
+fn let_cy_finish() {
+  expect send("Cy", "play 1\nname green").lines().has(first_totals)
+}
+
+fn after_first_game(scenario: fn()) {
+  with_bo_ahead(() => {
+    let_cy_finish()
+    for player in trio { _ = receive(player) }
+    scenario()
+  })
+}
+
+fn totals_seen_by(connection: Str) -> Text {
+  send(connection, "look").lines().last_where(line => line.starts_with("Running totals: "))
+    else panic("no totals")
+}
+
+test "a player who comes back goes on from their total" with scenarios {
+  after_first_game(() => {
+    close("Bo")
+    expect receive("Ann") == "Bo leaves.\n"
+    expect totals_seen_by("Ann") == "Running totals: Cy 1, Ann 0."
+    _ = send("Bo", "join BO")
+    expect totals_seen_by("Ann") == first_totals
+    for _ in 0..2 {
+      expect send("Bo", "quit").ends_with("Goodbye.\n")
+      close("Bo")
+      join(["Bo"])
+      expect totals_seen_by("Ann") == first_totals
+    }
+
+    players: List<Text> = ["Ann", "Cy", "Bo"]
+    transcript = finish_game(players, start_game(players))
+    expect number_for("Bo", "Points: ", transcript) == 1
+    expect number_for("Bo", "Running totals: ", transcript) == 3
+  })
+}
+
+test "a player who comes back during a game only watches, but keeps what they scored in it"
+    with scenarios {
+  with_bo_ahead(() => {
+    close("Bo")
+    expect receive("Ann").ends_with("Bo leaves.\n")
+    expect send("Bo", "join bo")
+      .ends_with("A game is under way. You'll be dealt into the next one.\n")
+    expect not send("Bo", "look").contains("You see")
+    let_cy_finish()
+  })
+}
+
+test "a total stays in its room, and ends with it" with scenarios {
+  room = each("reef", "lagoon")
+  after_first_game(() => {
+    close("Bo")
+    if room == "lagoon" {
+      close("Ann")
+      close("Cy")
+    }
+
+    wait(1s)
+    join(["Bo", "Di", "Ed"], room)
+    players: List<Text> = ["Bo", "Di", "Ed"]
+    _ = start_game(players)
+    expect finish_game(players, ["blue", "blue", "blue"])
+      .contains("Running totals: Bo 0, Di 0, Ed 0.")
+  })
+}

@@ -371,3 +371,28 @@ test "whoever acts, leaves or runs out of time, a game only waits for people" (
     sent = room.make(move)
   }
 }
+
+// Someone enters, wins these points and leaves.
+fn Room.pass_through(edit self, name: Name, points: Int) {
+  @join(ClientId(99), name)
+  @members[@position_of(ClientId(99))].total += points
+  @leave(ClientId(99))
+  @unsent.clear()
+}
+
+fn Room.total_of(self, name: Name) -> Int? {
+  @members.first_where(member => member.name == name)?.total
+}
+
+test "a room remembers the last 100 absent names that have points" {
+  (others, total) = each((99, 2), (100, 0))
+  var room = room_of(1)
+  room.pass_through("Bo", 2)
+  for number in 0..others {
+    room.pass_through("Won{number}", 1)
+    room.pass_through("Lost{number}", 0)
+  }
+
+  room.join(ClientId(1), "Bo")
+  expect room.total_of("Bo") == total
+}
