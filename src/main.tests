@@ -457,7 +457,7 @@ test "a room ends with its last person, even in the middle of a game" with scena
   })
 }
 
-test "a computer player is dismissed between games, and its total goes with it" with scenarios {
+test "a computer player is dismissed between games, and may come back to its total" with scenarios {
   with_server(() => {
     join(["Ann"])
     _ = send("Ann", "bot kai sharp\nbot lea easy")
@@ -469,13 +469,13 @@ test "a computer player is dismissed between games, and its total goes with it" 
     expect send("Ann", "dismiss ann") == "There's no computer player called Ann here.\n"
     expect send("Ann", "dismiss zed") == "There's no computer player called Zed here.\n"
 
-    _ = finish_game(["Ann"], ["red"])
+    total = number_for("Kai", "Running totals: ", finish_game(["Ann"], ["red"]))
     expect send("Ann", "dismiss kai") == "Kai leaves.\n"
     expect send("Ann", "dismiss kai") == "There's no computer player called Kai here.\n"
     _ = send("Ann", "bot kai easy")
     seen = send("Ann", "look")
     expect seen.starts_with("In room lagoon: Ann, Lea (easy), Max (easy), Kai (easy).\n")
-    expect number_for("Kai", "Running totals: ", seen) == 0
+    expect number_for("Kai", "Running totals: ", seen) == total
   })
 }
 
@@ -777,5 +777,20 @@ test "a total stays in its room, and ends with it" with scenarios {
     _ = start_game(players)
     expect finish_game(players, ["blue", "blue", "blue"])
       .contains("Running totals: Bo 0, Di 0, Ed 0.")
+  })
+}
+
+test "a computer player keeps its total when it makes way, or is dismissed" with scenarios {
+  with_marks([:red, :red, :green, :blue, :green, :blue], 3, () => {
+    join(["Ann"])
+    _ = send("Ann", five_bots)
+    expect number_for("Oz", "Running totals: ", play_alone()) == 2
+
+    expect send("Bo", "join bo\nquit").ends_with("Goodbye.\n")
+    expect receive("Ann").starts_with("Oz leaves.\nBo joins.")
+    for lines in ["bot oz easy", "dismiss oz\nbot oz sharp"] {
+      expect send("Ann", lines).contains("Oz joins.")
+      expect number_for("Oz", "Running totals: ", totals_seen_by("Ann")) == 2
+    }
   })
 }
