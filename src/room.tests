@@ -226,7 +226,6 @@ test "whoever comes and goes, all hear each event once, and a total is what its 
     games = room.games_begun
     heard = room.sitting().game.events.size
     sent = room.make(move)
-    if move is :come_or_go(someone) { totals[someone] = 0 }
 
     sitting = room.sitting()
     events = sitting.game.events[if room.games_begun == games { heard } else { 0 }..]
@@ -395,4 +394,89 @@ test "a room remembers the last 100 absent names that have points" {
 
   room.join(ClientId(1), "Bo")
   expect room.total_of("Bo") == total
+}
+
+// The ticket's rule for totals, kept from nothing but what the room is heard to say. `absent` has
+// the names that have points, in the order that they left.
+type Ledger { points: Map<Text, Int> = Map(), absent: List<Text> = [] }
+
+fn Ledger.hear(edit self, lines: [Text]) {
+  // Someone who is made way for has arrived by the time that the other leaves.
+  for line in lines {
+    if line.words().list() is [name, "joins.", ..] { @absent.retain(other => other != name) }
+  }
+
+  for line in lines {
+    match line.words().list() {
+      [name, "names", _, "and", "scores", won, _] =>
+        @points.get_or_insert(name, 0) += won.to_int() else panic("no points")
+      [name, "leaves."] => @see_off(name)
+      else => {}
+    }
+  }
+}
+
+fn Ledger.see_off(edit self, name: Str) {
+  if @points.has(name) { @absent.push(name) }
+  if @absent.size > 100 { _ = @points.swap_remove(@absent.remove(0)) }
+}
+
+// Ann stays all evening, and the other names are used by people and computer players alike.
+type Guest = Someone where it > 0
+type Shuffle = come_or_go(Guest) | bot(Guest) | dismiss(Guest) | turn(Color) | finish | start
+type Shuffles = List<Shuffle> where it.size <= 24
+type Crowd = Int where 92 <= it <= 100
+
+test "whoever uses a name, and however they leave, its total is all that was scored under it" (
+  truth: Truth,
+  seed: u64,
+  crowd: Crowd?,
+  shuffles: Shuffles,
+) {
+  // The guests have won points before. With a crowd after them, they're close to being forgotten.
+  var room = room_of(1), ledger = Ledger {}
+  for name in people[1..] + List.filled_by(crowd else 0, number => Name("Won{number}")) {
+    room.pass_through(name, 10)
+    ledger.points[name] = 10
+    ledger.see_off(name)
+  }
+
+  opening: List<Shuffle> = [:come_or_go(6), :come_or_go(5), :bot(4), :start]
+  with Random = dice.loaded(truth, seed) {
+    for shuffle in opening + shuffles {
+      ledger.hear(texts_for(0, room.make_shuffle(shuffle)))
+      for member in room.members {
+        expect member.total == (ledger.points.get(member.name) else 0)
+      }
+    }
+  }
+}
+
+fn Room.make_shuffle(edit self, shuffle: Shuffle) -> List<Message> {
+  match shuffle {
+    :come_or_go(guest) => @make(:come_or_go(guest))
+    :bot(guest) => @make(:act(0, :bot(people[guest], :easy)))
+    :dismiss(guest) => @make(:act(0, :dismiss(people[guest])))
+    :turn(color) => @make(:take_turn(1, color))
+    :start => @make(:act(0, :start))
+    :finish => {
+      var sent = List<Message>()
+      while @is_playing() { sent.append(@make(:take_turn(1, :red))) }
+      sent
+    }
+  }
+}
+
+test "whoever is next to be forgotten keeps their total when a computer player makes way for them" {
+  var room = room_with([none, :easy, :easy, :easy, :easy])
+  room.pass_through("Zed", 2)
+  for number in 0..99 { room.pass_through("Won{number}", 1) }
+  room.act(ClientId(0), :bot("Oz", :easy))
+  room.members[5].total = 3
+
+  room.join(ClientId(1), "Zed")
+  expect room.total_of("Zed") == 2 and room.total_of("Oz") is none
+  room.leave(ClientId(1))
+  room.act(ClientId(0), :bot("Oz", :easy))
+  expect room.total_of("Oz") == 3
 }
