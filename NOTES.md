@@ -19,6 +19,8 @@
 8. A computer player never peeks. Its moves depend only on the marks that it sees, its own hand and
    what everyone has heard.
 9. No game ever waits for a computer player, whoever acts, leaves or runs out of time.
+10. While the room remembers my name, my total is exactly the points scored there under it, each
+    counted once, however often I leave and return.
 
 ## Other rules
 - A card has two sides, a statement and its opposite, and the true one is read out. So holding a
@@ -36,8 +38,10 @@
   no more turns, and the next turn waits until everyone who was called has had their try.
 - A game's first turn goes to whoever has waited longest since they joined or last had it.
 - When time runs out, the speaker's first card is played, or those who were called score nothing.
-- Leaving or losing the connection gives up the seat and the running total. The mark stays in the
-  game, and the bell still judges its wearer as if they were listening.
+- Leaving or losing the connection gives up the seat. The mark stays in the game, and the bell still
+  judges its wearer as if they were listening.
+- Absent names are forgotten in the order that they last left. A name that comes back to a full room
+  is no longer absent by the time that a computer player makes way for it.
 - Someone who joins during a game hears what's public, sees no marks, and plays in the next game.
   That goes for a player who comes back too.
 - A room and its totals last until the last person leaves. Its computer players end with it, and
@@ -59,7 +63,7 @@
 - Anyone in a room may add one with `bot NAME LEVEL`. It joins as a person does, with the same rules
   for names and full rooms, and has a mark, a hand, turns, a total and a share of first turns.
 - Each "In room" list gives its level, as "Kai (sharp)". Elsewhere it's just "Kai".
-- `dismiss NAME` makes it leave, and drops its total. That's refused during a game, even if it's only
+- `dismiss NAME` makes it leave. That's refused during a game, even if it's only
   waiting for the next. A word that can't be a name is refused as it is by `join`.
 - When a person joins a full room between games, the computer player that was added last leaves to
   make way. A refused join removes nobody, and the name of the one who would leave counts as taken.

@@ -58,6 +58,15 @@ The closing walkthrough explains each step. In the round above, the marks were b
 A game takes about three to five rounds. The room keeps running totals, and the first turn goes
 around, so play as many games as there are players for a fair match.
 
+## Coming and going
+
+However you leave, the room remembers your total, with any points from the game under way. Whoever
+next enters that room under your name, person or computer player, goes on from it. A room remembers
+the last 100 absent names that have points, and it ends, totals and all, when its last person leaves.
+
+"Running totals" lists only those who are present. If you come back during a game, you watch it, see
+no marks, and play in the next. Your wait for a first turn starts afresh.
+
 ## Computer players
 
 A computer player sees what a person in its seat would, moves at once, and always names the right
@@ -66,8 +75,7 @@ be wearing, and plays the one that would score it the most in all at the next be
 may hint at the marks that it sees, as a person's may, but the bell only goes by what's read out.
 Neither kind ever passes.
 
-Between games, the one that was added last gives up its place in a full room to a person. The room
-ends when its last person leaves.
+Between games, the one that was added last gives up its place in a full room to a person.
 
 ## What's proved
 

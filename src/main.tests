@@ -743,8 +743,13 @@ test "a player who comes back goes on from their total" with scenarios {
       expect totals_seen_by("Ann") == first_totals
     }
 
-    players: List<Text> = ["Ann", "Cy", "Bo"]
-    transcript = finish_game(players, start_game(players))
+    // Bo now has the green seat, and is the last to be called in the same puzzle.
+    _ = send("Cy", "start\npass")
+    _ = send("Bo", "pass")
+    _ = send("Ann", "play 1")
+    _ = send("Cy", "pass\nname red")
+    _ = send("Ann", "name red")
+    transcript = send("Bo", "play 1\nname green")
     expect number_for("Bo", "Points: ", transcript) == 1
     expect number_for("Bo", "Running totals: ", transcript) == 3
   })

@@ -8,6 +8,8 @@ import ./marks { Arrangement, Seat, max_players, min_players }
 import ./narration
 import ./walkthrough
 
+const max_absentees = 100
+
 pub type ClientId = distinct Int
 pub data Message { to: ClientId, text: Text }
 
@@ -18,9 +20,12 @@ data Member {
   player: Player,
   name: Name,
   seat: Seat? = none,
-  total: Int = 0,
+  total: Int,
   waiting_since: Int,  // how many games had begun once they joined, or last spoke first
 }
+
+// Someone who left with points, which wait for whoever next enters under their name.
+data Absentee { name: Name, total: Int }
 
 // A member who is a person. Nothing is sent to a computer player.
 data Reader { client: ClientId, seat: Seat? }
@@ -39,6 +44,7 @@ pub type Room {
   name: Name,
   move_time: Duration,
   members: List<Member> = [],
+  absentees: List<Absentee> = [],  // in the order that they left
   latest: Sitting? = none,
   games_begun: Int = 0,
   unsent: List<Message> = [],
@@ -83,8 +89,10 @@ fn Room.admit(edit self, player: Player, name: Name) fails Refusal {
     fail Refusal { reason: "Someone in that room is already called {name}." }
   }
 
+  // This comes first, or remembering the one who makes way could push the newcomer's total out.
+  total = @take_total(name)
   if displaced is some(position) { @remove(position) }
-  @members.push(Member { player, name, waiting_since: @games_begun })
+  @members.push(Member { player, name, total, waiting_since: @games_begun })
   @tell_everyone("{name} joins. {@roll_call()}")
   if @is_playing() {
     if player is :person(client) {
@@ -113,8 +121,20 @@ fn Room.dismiss(edit self, name: Name) fails Refusal {
 
 fn Room.remove(edit self, position: Int) {
   member = @members.remove(position)
+  @keep_total(member)
   @tell_everyone("{member.name} leaves.")
   if member.seat is some(seat) and edit @latest is some(sitting) { sitting.game.leave(seat) }
+}
+
+fn Room.keep_total(edit self, member: Member) {
+  if member.total == 0 { return }
+  @absentees.push(Absentee { name: member.name, total: member.total })
+  if @absentees.size > max_absentees { @absentees.remove(0) }
+}
+
+fn Room.take_total(edit self, name: Name) -> Int {
+  position = @absentees.find_where(absentee => absentee.name == name) else return 0
+  @absentees.remove(position).total
 }
 
 pub fn Room.act(edit self, client: ClientId, action: Action) fails Refusal {
