@@ -466,12 +466,12 @@ test "a computer player is dismissed between games, and may come back to its tot
     _ = send("Ann", "start\nbot max easy")
     expect send("Ann", "dismiss kai") == "Wait until the game is over.\n"
     expect send("Ann", "dismiss max") == "Wait until the game is over.\n"
-    expect send("Ann", "dismiss ann") == "There's no computer player called Ann here.\n"
-    expect send("Ann", "dismiss zed") == "There's no computer player called Zed here.\n"
+    expect send("Ann", "dismiss ann") == "Type `quit` to leave.\n"
+    expect send("Ann", "dismiss zed") == "There's nobody called Zed here.\n"
 
     total = number_for("Kai", "Running totals: ", finish_game(["Ann"], ["red"]))
     expect send("Ann", "dismiss kai") == "Kai leaves.\n"
-    expect send("Ann", "dismiss kai") == "There's no computer player called Kai here.\n"
+    expect send("Ann", "dismiss kai") == "There's nobody called Kai here.\n"
     _ = send("Ann", "bot kai easy")
     seen = send("Ann", "look")
     expect seen.starts_with("In room lagoon: Ann, Lea (easy), Max (easy), Kai (easy).\n")
@@ -797,5 +797,64 @@ test "a computer player keeps its total when it makes way, or is dismissed" with
       expect send("Ann", lines).contains("Oz joins.")
       expect number_for("Oz", "Running totals: ", totals_seen_by("Ann")) == 2
     }
+  })
+}
+
+const dismissed_by_ann = "Ann has dismissed you. Goodbye.\n"
+
+test "a person who is dismissed is told by whom, is disconnected and may come back" with scenarios {
+  after_first_game(() => {
+    expect send("Ann", "dismiss cy") == "Cy leaves.\n"
+    farewell = write_bytes("Cy", "", 1s)
+    expect farewell.bytes().utf8_lossy() == dismissed_by_ann and farewell.is_closed()
+    expect receive("Bo") == "Cy leaves.\n"
+    expect send("Bo", "look").starts_with("In room lagoon: Ann, Bo.\n")
+
+    expect send("again", "join cy").contains("Cy joins.")
+    expect receive("Ann").starts_with("Cy joins.")
+    expect totals_seen_by("Ann") == first_totals
+  })
+}
+
+test "a dismissal that's refused says why, and nobody else hears" with scenarios {
+  with_server(() => {
+    join(trio)
+    join(["Zed"], "reef")
+    for is_playing in [false, true] {
+      if is_playing { _ = start_game(trio) }
+      expect send("Ann", "dismiss zed") == "There's nobody called Zed here.\n"
+      expect send("Ann", "dismiss ann") == "Type `quit` to leave.\n"
+      for hearer in ["Bo", "Cy", "Zed"] { expect receive(hearer) == "" }
+    }
+
+    join(["Di"])
+    for player in trio { _ = receive(player) }
+    for name in ["cy", "di"] {
+      expect send("Ann", "dismiss {name}") == "Wait until the game is over.\n"
+    }
+
+    for hearer in ["Bo", "Cy", "Di", "Zed"] { expect receive(hearer) == "" }
+  })
+}
+
+test "dismissing a connection that has stopped reading frees its name at once" with scenarios {
+  with_server(() => {
+    join(trio)
+    _ = write_bytes("Cy", "help\n".repeat(1000) + "join eve\n", 0s)
+    wait(1s)
+    expect send("Ann", "dismiss cy") == "Cy leaves.\n"
+    expect send("again", "join cy").contains("Cy joins.")
+    _ = receive("Ann")
+
+    // The end of the old connection doesn't take the new Cy with it.
+    wait(4m)
+    expect send("Ann", "look") == "In room lagoon: Ann, Bo, Cy.\n"
+  })
+}
+
+test "the help explains dismissing a person" with scenarios {
+  with_server(() => {
+    help = send("Ann", "help")
+    expect help.contains("anyone in a room may dismiss") and help.contains("for keeping quiet")
   })
 }
