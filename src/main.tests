@@ -858,3 +858,41 @@ test "the help explains dismissing a person" with scenarios {
     expect help.contains("anyone in a room may dismiss") and help.contains("for keeping quiet")
   })
 }
+
+test "when two people dismiss each other at once, exactly one of them goes" with scenarios {
+  with_server(() => {
+    join(trio)
+    replies = simulate(
+      only: [],
+      () => tasks.map_index(2, at => write_bytes(trio[at], "dismiss {trio[1 - at]}\n", 1s)),
+    )
+
+    gone = replies.find_where(reply => reply.is_closed()) else panic("both are still connected")
+    (leaver, stayer) = (trio[gone], trio[1 - gone])
+    expect replies[gone].bytes().utf8_lossy() == "{stayer} has dismissed you. Goodbye.\n"
+    expect replies[1 - gone].bytes().utf8_lossy() == "{leaver} leaves.\n"
+    expect receive("Cy") == "{leaver} leaves.\n"
+    expect send(stayer, "look") == "In room lagoon: {stayer}, Cy.\n"
+  })
+}
+
+test "nothing that a person is typing is carried out once they've been dismissed" with scenarios {
+  with_server(() => {
+    join(trio)
+    line = each("join eve", "join eve reef", "bot kai easy", "dismiss bo", "help", "look", "quit")
+    (to_ann, to_cy) = simulate(
+      only: [],
+      () => tasks.all(
+        () => send("Ann", "dismiss cy"),
+        () => write_bytes("Cy", "{line}\n".repeat(3), 1s),
+      ),
+    )
+
+    // If Cy's `quit` comes first, he has gone before he can be dismissed.
+    has_quit = to_cy.bytes().utf8_lossy() == "Goodbye.\n" and line == "quit"
+    expect to_cy.is_closed() and (has_quit or to_cy.bytes().ends_with(dismissed_by_ann))
+    expect to_ann.cut_text("Cy leaves.\n").1
+      == if has_quit { "There's nobody called Cy here.\n" } else { "" }
+    expect receive("Ann") == ""
+  })
+}
