@@ -44,6 +44,11 @@
   is no longer absent by the time that a computer player makes way for it.
 - Someone who joins during a game hears what's public, sees no marks, and plays in the next game.
   That goes for a player who comes back too.
+- `dismiss NAME` is refused for a name that isn't in the room, then for your own, and then during a
+  game, even for someone who is only waiting for the next. Only the one who typed it hears that. A
+  word that can't be a name is refused as it is by `join`.
+- A dismissal frees the name and the place at once, even if the connection has stopped reading. The
+  person is still sent what was waiting for them, and then the goodbye. The others hear "Cy leaves."
 - A room and its totals last until the last person leaves. Its computer players end with it, and
   its game isn't played out.
 - A line over 256 bytes is ignored. A client is disconnected if it's quiet for 10 minutes before
@@ -63,8 +68,6 @@
 - Anyone in a room may add one with `bot NAME LEVEL`. It joins as a person does, with the same rules
   for names and full rooms, and has a mark, a hand, turns, a total and a share of first turns.
 - Each "In room" list gives its level, as "Kai (sharp)". Elsewhere it's just "Kai".
-- `dismiss NAME` makes it leave. That's refused during a game, even if it's only
-  waiting for the next. A word that can't be a name is refused as it is by `join`.
 - When a person joins a full room between games, the computer player that was added last leaves to
   make way. A refused join removes nobody, and the name of the one who would leave counts as taken.
 - It moves at once, and no "Waiting for" line names it. Those who are called name their true colors

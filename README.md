@@ -13,14 +13,14 @@ Each player connects with a plain line-by-line client, such as `nc 127.0.0.1 900
 `--move-time 90s` to change the five minutes that a player has for each move. Nothing is saved.
 
 **The server is for people who trust each other.** There are no accounts or encryption, so anyone
-who can reach the port can play. Nothing stops someone from joining twice to read their own mark, or
-from keeping a place that they don't use.
+who can reach the port can play. Nothing stops someone from joining twice to read their own mark, from
+dismissing a player who is still there, or from taking an absent player's name and total.
 
 | Type | To |
 |-|-|
 | `join ann`, or `join ann reef` | Enter the default room, or one of your own. A server runs many rooms at once |
 | `bot kai easy`, or `bot kai sharp` | Add a computer player to the room |
-| `dismiss kai` | Send a computer player away, between games |
+| `dismiss kai` | Send a person or a computer player away, between games |
 | `start` | Begin a game with everyone in the room |
 | `play 2` | Play a card on your turn |
 | `pass` | Play no card on your turn, and just let the bell ring |
@@ -66,6 +66,11 @@ the last 100 absent names that have points, and it ends, totals and all, when it
 
 "Running totals" lists only those who are present. If you come back during a game, you watch it, see
 no marks, and play in the next. Your wait for a first turn starts afresh.
+
+Nobody in a room is dropped merely for keeping quiet. But between games, anyone in a room may
+`dismiss` anyone else in it, such as a player who has walked away, or a dead connection that's holding
+a name. A person who is dismissed is told by whom and disconnected, and nothing more that they've
+typed is carried out. They may rejoin at once.
 
 ## Computer players
 

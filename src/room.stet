@@ -11,7 +11,9 @@ import ./walkthrough
 const max_absentees = 100
 
 pub type ClientId = distinct Int
-pub data Message { to: ClientId, text: Text }
+
+// If `is_farewell` is set, the client has been put out of the room, and is to be disconnected.
+pub data Message { to: ClientId, text: Text, is_farewell: Bool = false }
 
 type Player = person(ClientId) | computer(Level)
 
@@ -112,10 +114,18 @@ fn Room.making_way_for(self, newcomer: Player) -> Int? {
 
 pub fn Room.leave(edit self, client: ClientId) { @remove(@position_of(client)) }
 
-fn Room.dismiss(edit self, name: Name) fails Refusal {
-  position = @members.find_where(member => member.name == name and member.player is :computer(_))
-    else fail Refusal { reason: "There's no computer player called {name} here." }
+fn Room.dismiss(edit self, client: ClientId, name: Name) fails Refusal {
+  own_position = @position_of(client)
+  position = @members.find_where(member => member.name == name)
+    else fail Refusal { reason: "There's nobody called {name} here." }
+  if position == own_position { fail Refusal { reason: "Type `quit` to leave." } }
   if @is_playing() { fail Refusal { reason: "Wait until the game is over." } }
+
+  if @members[position].player is :person(dismissed) {
+    text = "{@members[own_position].name} has dismissed you. Goodbye."
+    @unsent.push(Message { to: dismissed, text, is_farewell: true })
+  }
+
   @remove(position)
 }
 
@@ -155,7 +165,7 @@ pub fn Room.act(edit self, client: ClientId, action: Action) fails Refusal {
     :look => @tell(client, @look(client))
     :walkthrough(step) => @tell(client, @walk_through(step))
     :bot(name, level) => @admit(:computer(level), name)
-    :dismiss(name) => @dismiss(name)
+    :dismiss(name) => @dismiss(client, name)
   }
 }
 

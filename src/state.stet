@@ -54,6 +54,8 @@ pub fn State.disconnect(edit self, edit tx: Tx, client: ClientId) {
 }
 
 pub fn State.join(edit self, edit tx: Tx, client: ClientId, name: Name, room_name: Name) {
+  // Someone who has been dismissed is in no room, but may have a line on its way.
+  if @clients.at(client).outbox.is_last { return }
   if @clients.at(client).room is some(current) {
     fail Refusal { reason: "You're already in room {current}." }
   }
@@ -94,7 +96,14 @@ fn State.time_out(edit self, edit tx: Tx, room_name: Name, now: MonotonicTime) {
 
 fn State.deliver(edit self, edit tx: Tx, room_name: Name) {
   messages = @rooms.at_to_edit(room_name).take_messages(Clock.monotonic())
-  for message in messages { @tell(edit tx, message.to, message.text) }
+  for message in messages {
+    if message.is_farewell {
+      @clients.at_to_edit(message.to).room = none
+      @hang_up(edit tx, message.to, message.text)
+    } else {
+      @tell(edit tx, message.to, message.text)
+    }
+  }
 }
 
 pub fn State.tell(edit self, edit tx: Tx, client: ClientId, text: Str) {
@@ -104,6 +113,12 @@ pub fn State.tell(edit self, edit tx: Tx, client: ClientId, text: Str) {
   outbox.text.add(if outbox.is_last { "You fell too far behind. Goodbye." } else { text })
   outbox.text.push('\n')
   tx.wake_all(output_signal(client))
+}
+
+// Ends the connection after these words, unless it already has its last words.
+pub fn State.hang_up(edit self, edit tx: Tx, client: ClientId, text: Str) {
+  @tell(edit tx, client, text)
+  @clients.at_to_edit(client).outbox.is_last = true
 }
 
 pub fn State.has_output(self, client: ClientId) -> Bool { @clients.at(client).outbox.text != "" }

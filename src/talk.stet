@@ -35,13 +35,17 @@ const help = """
   card. A sharp one plays the card that's likely to score the most for it at the
   next bell. They see no more than you would, and always name the right color.
 
+  Between games, anyone in a room may dismiss anyone else in it. A person who is
+  dismissed is disconnected, and may join again at once. Nobody in a room is
+  dropped merely for keeping quiet.
+
   This server is for people who trust each other. Nothing stops someone from
-  joining twice to read their own mark, or from keeping a place they don't use.
+  joining twice to read their own mark.
 
   Commands:
     join NAME [ROOM]  enter a room
     bot NAME LEVEL    add a computer player, whose level is easy or sharp
-    dismiss NAME      send a computer player away, between games
+    dismiss NAME      send a person or a computer player away, between games
     start             begin a game with everyone in the room
     play NUMBER       play a card from your hand
     pass              play no card on your turn, and just let the bell ring
@@ -82,7 +86,10 @@ pub fn handle_connection(edit connection: listener.Connection) {
     if line.is_blank() { continue }
     {
       match command.parse(line) {
-        :quit => return connection.send("Goodbye.\n")
+        :quit => shared_state.change(
+          Shared,
+          (shared, tx) => shared.hang_up(edit tx, visit.client, "Goodbye."),
+        )
         :help => tell(visit.client, help)
         :in_room(action) =>
           shared_state.change(Shared, (shared, tx) => shared.act(edit tx, visit.client, action))
