@@ -896,3 +896,31 @@ test "nothing that a person is typing is carried out once they've been dismissed
     expect receive("Ann") == ""
   })
 }
+
+test "the last game's walkthrough can still be had during the next" with scenarios {
+  after_first_game(() => {
+    (whole, step) = (send("Ann", "walkthrough"), send("Ann", "walkthrough 3"))
+    expect whole.starts_with("=== Walkthrough ===\nThe marks were: Ann red, Bo red, Cy green.")
+    expect step.starts_with("3. Bo passed. The bell: only Ann and Bo could be certain.\n")
+    no_such_step = "Choose a step from 1 to 5.\n"
+    expect send("Ann", "walkthrough 6") == no_such_step
+
+    close("Cy")
+    join(["Di"])
+    players: List<Text> = ["Bo", "Ann", "Di"]
+    _ = start_game(players)
+    join(["Ed"])
+    for reader in ["Ann", "Di", "Ed"] {
+      _ = receive(reader)
+      expect send(reader, "walkthrough 3") == "From game 1:\n{step}"
+      expect send(reader, "walkthrough") == "From game 1:\n{whole}"
+      expect send(reader, "walkthrough 6") == no_such_step
+    }
+
+    _ = finish_game(players, ["red", "red", "green"])
+    second = send("Ann", "walkthrough")
+    expect second.starts_with("=== Walkthrough ===\nThe marks were: Ann red, Bo red, Di green.")
+    _ = send("Ann", "start")
+    expect send("Ann", "walkthrough") == "From game 2:\n{second}"
+  })
+}
