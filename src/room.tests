@@ -131,6 +131,7 @@ test "nothing that a player or a watcher is sent gives a mark away" (
   seed: u64,
   any_seat: Seat,
   is_next_color: Bool,
+  is_second_game: Bool,
   moves: Moves,
 ) {
   expect_secrecy(
@@ -139,6 +140,7 @@ test "nothing that a player or a watcher is sent gives a mark away" (
     seed,
     any_seat % truth.size,
     is_next_color,
+    is_second_game,
     moves,
   )
 }
@@ -151,11 +153,12 @@ test "computer players give no mark away" (
   seed: u64,
   any_seat: Seat,
   is_next_color: Bool,
+  is_second_game: Bool,
   moves: Moves,
 ) {
   seat = any_seat % truth.size
   levels = List.filled_by(truth.size, at => if at == seat { none } else { seating[at] })
-  expect_secrecy(levels, truth, seed, seat, is_next_color, moves)
+  expect_secrecy(levels, truth, seed, seat, is_next_color, is_second_game, moves)
 }
 
 fn expect_secrecy(
@@ -164,16 +167,24 @@ fn expect_secrecy(
   seed: u64,
   seat: Seat,
   is_next_color: Bool,
+  is_second_game: Bool,
   moves: [Move],
 ) {
   color = Color.all[(Int(truth[seat]) + if is_next_color { 1 } else { 2 }) % 3]
   other_truth = marks.recolored(truth, seat, color)
-  var room = room_with(levels), twin = room_with(levels)
+  var room = room_with(levels)
+  if is_second_game {
+    _ = room.start_with(truth.reversed(), seed)
+    while room.is_playing() { _ = room.make(:time_out) }
+  }
+
+  var twin = copy room
+  opener = room.next_opener()
   opening = room.start_with(truth, seed)
   twin_opening = twin.start_with(other_truth, seed)
 
   // A computer player that opens has already been heard.
-  if levels[0] is not none and not room.is_heard_like(twin, other_truth) { return }
+  if levels[opener] is not none and not room.is_heard_like(twin, other_truth) { return }
   expect room.unless_seeing(seat, opening) == twin.unless_seeing(seat, twin_opening)
 
   for move in [:come_or_go(max_players)] + moves {
@@ -479,4 +490,45 @@ test "whoever is next to be forgotten keeps their total when a computer player m
   room.leave(ClientId(1))
   room.act(ClientId(0), :bot("Oz", :easy))
   expect room.total_of("Oz") == 3
+}
+
+// What someone is sent when they ask for the walkthrough, and for steps in it and outside it.
+fn Room.walkthroughs_for(edit self, client: ClientId) -> List<Text> {
+  [none, some(0), some(1), some(2), some(999)].map(step => {
+    [message] = @make(:act(Int(client), :walkthrough(step))) else panic("not just one reply")
+    expect message.to == client
+    message.text
+  })
+}
+
+test "whatever happens, everyone gets the walkthrough of the last game that they heard end" (
+  truth: Truth,
+  seed: u64,
+  shuffles: Shuffles,
+) {
+  var room = room_of(3), games_over = 0
+  var expected: List<Text> = List.filled(5, "The walkthrough comes when a game is over.")
+  with Random = dice.loaded(truth, seed) {
+    for shuffle in [Shuffle.start] + shuffles + [:finish, :start] {
+      heard = texts_for(0, room.make_shuffle(shuffle))
+      if heard.any(text => text.starts_with("\n=== Game ")) {
+        expected = expected.map(text => {
+          is_refusal = ["The walkthrough comes", "Choose a step", "No card was played"].any(
+            words => text.starts_with(words)
+          )
+          if is_refusal { text } else { "From game {games_over}:\n{text}" }
+        })
+      }
+
+      if heard.first_where(text => text.starts_with("\n=== Walkthrough ===")) is some(closing) {
+        games_over += 1
+        expected = room.walkthroughs_for(ClientId(0))
+        expect closing == "\n{expected[0]}"
+      }
+
+      // The one who came last may have had no part in that game, or in this one.
+      newest = readers(room.members).last()?.client else panic("Ann has left")
+      expect room.walkthroughs_for(newest) == expected
+    }
+  }
 }
