@@ -12,7 +12,7 @@
 2. The true arrangement is never ruled out, so nothing that I'm told is false.
 3. We're all judged at the same moment. Nobody is certain because of the announcement that names them.
 4. Nothing that I'm sent gives my color away, beyond what I see and what everyone has heard.
-   That holds with computer players in the game too.
+   That holds with computer players in the game too, and of a walkthrough that I ask for during it.
 5. I score only by naming my true color when I've just been called certain, and only once in a game.
 6. Nobody can stall a game by leaving, keeping quiet or not reading, and every game ends.
 7. The walkthrough accounts for every arrangement that was ruled out, at the step that ruled it out.
@@ -49,6 +49,8 @@
   word that can't be a name is refused as it is by `join`.
 - A dismissal frees the name and the place at once, even if the connection has stopped reading. The
   person is still sent what was waiting for them, and then the goodbye. The others hear "Cy leaves."
+- During a game, `walkthrough` gives the game before it, even if that one was abandoned. A refusal
+  has no "From game" line. Until a room has finished a game, the walkthrough is refused.
 - A room and its totals last until the last person leaves. Its computer players end with it, and
   its game isn't played out.
 - A line over 256 bytes is ignored. A client is disconnected if it's quiet for 10 minutes before

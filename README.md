@@ -26,7 +26,7 @@ dismissing a player who is still there, or from taking an absent player's name a
 | `pass` | Play no card on your turn, and just let the bell ring |
 | `name red` | Name your color, once you've been called |
 | `look` | See the other marks, the history and your hand |
-| `walkthrough`, or `walkthrough 3` | Go through the finished game again, or list all that one step ruled out |
+| `walkthrough`, or `walkthrough 3` | Go through the last finished game again, or list all that one step ruled out |
 | `help`, `quit` | Read the rules, or leave |
 
 ## The game
@@ -54,6 +54,9 @@ The closing walkthrough explains each step. In the round above, the marks were b
        Ann wouldn't have been certain in RBR RBG RBB GBR and 5 more.
        > Bo thinks: "Am I blue? Ann wouldn't have been certain. So no."
        > Bo now knows: "I'm red or green."
+
+During the next game, anyone in the room can still have that walkthrough, after a line such as "From
+game 1:".
 
 A game takes about three to five rounds. The room keeps running totals, and the first turn goes
 around, so play as many games as there are players for a fair match.

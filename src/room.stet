@@ -42,12 +42,16 @@ data Sitting {
   prompted_at: MonotonicTime? = none,
 }
 
+type FinishedSitting = Sitting where it.game.phase() is :over
+
 pub type Room {
   name: Name,
   move_time: Duration,
   members: List<Member> = [],
   absentees: List<Absentee> = [],  // in the order that they left
   latest: Sitting? = none,
+  // the game before it, frozen so that no command copies it
+  previous: Frozen<FinishedSitting>? = none,
   games_begun: Int = 0,
   unsent: List<Message> = [],
 }
@@ -217,6 +221,7 @@ fn Room.begin(edit self, truth: Arrangement, seed: u64) {
   opener = @next_opener()
   @games_begun += 1
   @members[opener].waiting_since = @games_begun
+  @previous = @latest.take().map(sitting => Frozen.of(FinishedSitting(sitting)))
   @latest = Sitting {
     game: Game(truth, opener, seed),
     names: @members.map(member => member.name),
@@ -334,15 +339,17 @@ fn recap(events: [Event], names: [Text]) -> Text {
 }
 
 fn Room.walk_through(self, step: Int?) -> Text fails Refusal {
-  // No part of it can be had before the game is over.
-  claim if succeeds { @latest is some(sitting) and sitting.game.phase() is :over }
+  if not @is_playing() and @latest is some(sitting) { return sitting.walk_through(step) }
+  previous = @previous else fail Refusal { reason: "The walkthrough comes when a game is over." }
+  "From game {@games_begun - 1}:\n{previous.walk_through(step)}"
+}
 
-  if @latest is none or @is_playing() {
-    fail Refusal { reason: "The walkthrough comes when a game is over." }
-  }
+fn Sitting.walk_through(self, step: Int?) -> Text fails Refusal {
+  // No part of it can be had before its game is over.
+  proved require @game.phase() is :over
 
-  number = step else return walkthrough.whole(@sitting().game, @sitting().names)
-  walkthrough.one_step(@sitting().game, number, @sitting().names)
+  number = step else return walkthrough.whole(@game, @names)
+  walkthrough.one_step(@game, number, @names)
 }
 
 fn Room.is_playing(self) -> Bool {
