@@ -924,3 +924,21 @@ test "the last game's walkthrough can still be had during the next" with scenari
     expect send("Ann", "walkthrough") == "From game 2:\n{second}"
   })
 }
+
+test "the prompt stops offering a pass that would be refused, until a card is played"
+    with scenarios {
+  with_marks([:red, :red, :green], puzzle_seed(), () => {
+    (may_pass, must_play) = ("\nType `play NUMBER`, or `pass`.\n", "\nType `play NUMBER`.\n")
+    join(trio)
+    expect send("Ann", "start").ends_with(may_pass)
+    for at, player in trio {
+      _ = send(player, "pass")
+      expect receive(trio[(at + 1) % 3]).ends_with(if at < 2 { may_pass } else { must_play })
+    }
+
+    expect send("Ann", "look").ends_with(must_play)
+    expect send("Ann", "pass") == "Another pass would tell nobody anything. Type `play NUMBER`.\n"
+    _ = send("Ann", "play 1")
+    expect receive("Bo").ends_with(may_pass)
+  })
+}
