@@ -532,3 +532,48 @@ test "whatever happens, everyone gets the walkthrough of the last game that they
     }
   }
 }
+
+// For each turn, whether its player tries to pass.
+type Passes = List<Bool> where it.size <= 12
+
+test "a prompt, or a look, offers a pass exactly when it would be accepted" (
+  seating: [Level?; 5],
+  truth: Truth,
+  seed: u64,
+  passes: Passes,
+  moves: Moves,
+) {
+  var room = room_with([none] + seating[..truth.size - 1])
+  var sent = room.start_with(truth, seed), last_prompts = Map<ClientId, Text>()
+  turns = (passes + List.filled(max_players + 1, true)).map(is_pass => if is_pass {
+    Move.pass_turn
+  } else {
+    :take_turn(1, :red)
+  })
+
+  for move in turns + moves + turns {
+    for message in sent {
+      if ["Your turn.", "You're called!", "Waiting for", "\nGame over."].any(
+        words => message.text.starts_with(words)
+      ) {
+        last_prompts[message.to] = message.text
+      }
+    }
+
+    for reader in readers(room.members) {
+      var tried = copy room
+      is_accepted = {
+        tried.act(reader.client, :pass)
+        true
+      } catch _ {
+        false
+      }
+
+      expect room.look(reader.client).contains("`pass`") == is_accepted
+      expect (last_prompts.get(reader.client)?.contains("`pass`") == true) == is_accepted
+    }
+
+    if move is :come_or_go(someone) { _ = last_prompts.swap_remove(ClientId(someone)) }
+    sent = room.make(move)
+  }
+}

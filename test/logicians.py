@@ -136,8 +136,9 @@ async def play_game(reader, writer, seat, players, people, pass_rate):
             is_idle = not names_in(called) and where_shown(worlds, shown) == where_shown(before, shown)
             idle_passes = idle_passes + 1 if is_after_pass and is_idle else 0
             stake = 1 + len(in_the_dark)
-        elif line == "Type `play NUMBER`, or `pass`.":
+        elif line.startswith("Type `play NUMBER`"):
             assert me in in_the_dark
+            assert line == "Type `play NUMBER`" + (", or `pass`." if idle_passes < players else "."), line
             check_hand(hand, where_shown(worlds, shown), seen)
             if random.random() < pass_rate:
                 chosen = []
