@@ -1,10 +1,7 @@
 # Notes
 
 ## Open questions
-- Is this the right way to stop endless passing? The ticket lets a player pass on any turn, but then
-  a game need never end, against rule 6: the last player in the dark could hold the room forever. So
-  a pass is refused once passing is only going round in circles (see Passing, below). The prompt
-  keeps the ticket's words even then.
+None.
 
 ## Rules that must always hold
 1. I'm called certain exactly when every arrangement that fits what I see and what everyone has
@@ -21,6 +18,7 @@
 9. No game ever waits for a computer player, whoever acts, leaves or runs out of time.
 10. While the room remembers my name, my total is exactly the points scored there under it, each
     counted once, however often I leave and return.
+11. A prompt offers `pass` exactly when it would be accepted.
 
 ## Other rules
 - A card has two sides, a statement and its opposite, and the true one is read out. So holding a

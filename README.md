@@ -45,7 +45,8 @@ until all have been called. So you want a card that tells you a lot and your riv
 If every card would help a rival more than you, `pass` and keep your cards. Nothing is read out, but
 the bell still rings, and is evidence as any bell is. So the old puzzle can happen: one statement,
 and then nothing but bells until the islanders know. So that every game ends, a card has to be played
-once as many passes in a row as the game has seats have ruled nothing out and called nobody.
+once as many passes in a row as the game has seats have ruled nothing out and called nobody. The
+prompt then offers only `play`.
 
 The closing walkthrough explains each step. In the round above, the marks were blue, green and blue:
 

@@ -294,9 +294,7 @@ pub fn Game.pass(edit self, seat: Seat) fails Refusal {
   }
 
   @check_turn(seat)
-
-  // Every game has to end, and by now the turn has gone all the way around with nothing changed.
-  if @idle_passes >= @standings.size {
+  if @needs_a_card() {
     fail Refusal { reason: "Another pass would tell nobody anything. Type `play NUMBER`." }
   }
 
@@ -308,6 +306,10 @@ pub fn Game.pass(edit self, seat: Seat) fails Refusal {
   is_silent = @events.last() is some(:announced([], _))
   if is_silent and @island.knowledge.possible.size == arrangements { @idle_passes += 1 }
 }
+
+// Is passing ruled out for now? Every game has to end, and by this point the turn has gone all the
+// way around with nothing changed.
+pub fn Game.needs_a_card(self) -> Bool { @idle_passes >= @standings.size }
 
 fn Game.check_turn(self, seat: Seat) fails Refusal {
   if @phase() != :speaking(seat) {

@@ -44,7 +44,8 @@ pub fn view(game: Game, reader: Seat, names: [Text]) -> Text {
 pub fn prompt(game: Game, reader: Seat?, names: [Text]) -> Text {
   if reader is some(seat) {
     if game.phase() == :speaking(seat) {
-      return "Your turn. {view(game, seat, names)}\n{hand(game, seat, names)}\nType `play NUMBER`, or `pass`."
+      moves = if game.needs_a_card() { "`play NUMBER`" } else { "`play NUMBER`, or `pass`" }
+      return "Your turn. {view(game, seat, names)}\n{hand(game, seat, names)}\nType {moves}."
     }
 
     if game.standings[seat] is :called(stake) {
