@@ -116,7 +116,9 @@ everyone has heard in the game.
 - On your turn you can pass, up to the limit on passes in a row, and nobody else can. That makes one
   round and one bell, as a card does. The pass is no evidence: its bell goes by the history before
   it.
-- That limit only stops a pass whose bell would call nobody and rule nothing out, in every
+- The prompt for your turn ends by offering `pass` exactly when a pass would be accepted. That no
+  other prompt offers one, and that `look` agrees, is only tested.
+- The limit on passes only stops a pass whose bell would call nobody and rule nothing out, in every
   arrangement that's still possible.
 - The bell calls exactly those who are certain and hadn't been called, and leaves exactly those who
   aren't certain in the dark. A call is worth 1 point plus 1 for each who is in the dark. Anyone it
@@ -130,17 +132,25 @@ everyone has heard in the game.
   tries, nothing else wins points, and a score never changes.
 - The winners are exactly those who scored and whom nobody beat, and the running totals are ranked
   from the highest down. That a total counts each score once is only tested.
+- Nobody's coming or going adds to or takes from the points that a room holds under any name, but
+  for the longest absent of 100, which may be forgotten. Whoever enters starts from the total that
+  was kept under their name. That names are kept in the order that they left is only tested.
+
+**Dismissal** (src/room.stet)
+- A `dismiss` that's refused changes nothing in the room. None is accepted during a game, or removes
+  anyone but the player that it names. That it works between games, and disconnects a person, is
+  only tested.
 
 **Your color is secret** (src/secrecy/)
 - Take two games that differ only in marks that you can't see, and in which people do the same
   things. For as long as both sets of marks fit the history, the room sends you exactly the same
-  words in both: the opening, your hand, every prompt, `look` and every refusal, whoever joins,
-  leaves, acts or runs out of time. That holds for someone who is watching too, who sees no marks.
-  It stops when the game is over, as the walkthrough then shows every mark.
+  words in both: the opening, your hand, every prompt, `look`, the last game's walkthrough and every
+  refusal, whoever joins, leaves, acts or runs out of time. That holds for someone who is watching
+  too, who sees no marks. It stops when the game is over, as its walkthrough then shows every mark.
 - That holds with computer players too, for as long as the sharp ones play the same cards in both
   games. A sharp player sees your mark, as a person does, so the moves of either may hint at it.
 - Nobody gets a seat or changes theirs during a game, so the marks that you can't see stay the same.
-  No step of the walkthrough can be had until the game is over.
+  No step of a game's walkthrough can be had until that game is over.
 - Nothing checks whether the time that a reply takes gives a mark away, or stops one person from
   joining twice.
 
@@ -180,7 +190,9 @@ everyone has heard in the game.
   pass, score, winner and ranking against their own reasoning.
 - That the whole server keeps your color secret, by playing games that differ in one mark side by
   side (src/main.tests, and with generated moves, src/room.tests).
-- That a room hears each event once, and its totals, as people come and go (src/room.tests).
+- That a room hears each event once, and that each total is all that was heard to be scored under its
+  name, as people and computer players come and go (src/room.tests).
+- That `walkthrough` gives the last finished game, under its own number (src/room.tests).
 - That the walkthrough retells each statement, pass and silence as it was heard
   (src/walkthrough.tests).
 - That a player who passes keeps each card whose true side isn't yet public (src/game.tests).
@@ -188,10 +200,12 @@ everyone has heard in the game.
   holds nobody up for longer than the time for a move.
 - A sharp player's choice, against a model that really plays each card (src/game.tests), and that
   five of them reply within half a second (test/logicians.py). By hand, they took 3 ms at most.
-- `bot`, `dismiss`, and that a room ends with its last person (src/main.tests).
+- `bot`, `dismiss`, and that a room ends with its last person (src/main.tests). That a person who is
+  dismissed can do nothing more on that connection (src/state.tests).
 - Rooms, players who act at the same time, and shutting down (src/main.tests).
 
 ## What's checked at run time
 
-- The form of a name or a room, and the limits on players and seats.
+- The form of a name or a room, and the limits on players, seats and absent names.
+- That the game which is kept for its walkthrough is over.
 - That the walkthrough's opening line, which gives every mark, is only made for a game that's over.

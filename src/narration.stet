@@ -1,7 +1,7 @@
 // The words for a game in progress. `names` has the name of the player at each seat, and a `reader`
 // is the seat of the one who'll be sent the words, if they have one.
 import ./cards { Statement }
-import ./game { Event, Game, Standing }
+import ./game { Event, Game, Standing, outcome_of }
 import ./knowledge { look_alike }
 import ./marks { Seat }
 
@@ -42,6 +42,13 @@ pub fn view(game: Game, reader: Seat, names: [Text]) -> Text {
 
 // Tells the reader what to do, or else whom the game is waiting for.
 pub fn prompt(game: Game, reader: Seat?, names: [Text]) -> Text {
+  // The speaker is offered a pass exactly when the game would take one.
+  claim if reader is some(seat)
+      and game.phase() == :speaking(seat)
+      and outcome_of(game, :pass(seat)) is some(outcome) {
+    result.ends_with(", or `pass`.") == (outcome.refusal is none)
+  }
+
   if reader is some(seat) {
     if game.phase() == :speaking(seat) {
       moves = if game.needs_a_card() { "`play NUMBER`" } else { "`play NUMBER`, or `pass`" }

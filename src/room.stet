@@ -28,6 +28,7 @@ data Member {
 
 // Someone who left with points, which wait for whoever next enters under their name.
 data Absentee { name: Name, total: Int }
+type Absentees = List<Absentee> where it.size <= max_absentees
 
 // A member who is a person. Nothing is sent to a computer player.
 data Reader { client: ClientId, seat: Seat? }
@@ -48,7 +49,7 @@ pub type Room {
   name: Name,
   move_time: Duration,
   members: List<Member> = [],
-  absentees: List<Absentee> = [],  // in the order that they left
+  absentees: Absentees = [],  // in the order that they left
   latest: Sitting? = none,
   // the game before it, frozen so that no command copies it
   previous: Frozen<FinishedSitting>? = none,
@@ -86,6 +87,15 @@ fn Room.admit(edit self, player: Player, name: Name) fails Refusal {
     @members.has(member) or (member.player is :computer(_) and not (old self).is_playing())
   }
 
+  // The newcomer goes on from the total that was kept under their name.
+  claim @has_the_points_of(old self)
+  claim if succeeds {
+    @members.last() is some(member)
+      and member.name == name
+      and member.total
+        == ((old @absentees).first_where(absentee => absentee.name == name)?.total else 0)
+  }
+
   displaced = @making_way_for(player)
   if @members.size >= max_players and displaced is none {
     fail Refusal { reason: "That room is full. Type `join NAME ROOM` to use another." }
@@ -119,6 +129,12 @@ fn Room.making_way_for(self, newcomer: Player) -> Int? {
 pub fn Room.leave(edit self, client: ClientId) { @remove(@position_of(client)) }
 
 fn Room.dismiss(edit self, client: ClientId, name: Name) fails Refusal {
+  // A refusal changes nothing. Nobody is dismissed during a game, and nobody but the one who's
+  // named.
+  claim if fails { identical(self, old self) }
+  claim if succeeds { not (old self).is_playing() }
+  claim every member in old @members { @members.has(member) or member.name == name }
+
   own_position = @position_of(client)
   position = @members.find_where(member => member.name == name)
     else fail Refusal { reason: "There's nobody called {name} here." }
@@ -134,6 +150,8 @@ fn Room.dismiss(edit self, client: ClientId, name: Name) fails Refusal {
 }
 
 fn Room.remove(edit self, position: Int) {
+  claim @has_the_points_of(old self)
+
   member = @members.remove(position)
   @keep_total(member)
   @tell_everyone("{member.name} leaves.")
@@ -142,13 +160,27 @@ fn Room.remove(edit self, position: Int) {
 
 fn Room.keep_total(edit self, member: Member) {
   if member.total == 0 { return }
+  if @absentees.size == max_absentees { @absentees.remove(0) }
   @absentees.push(Absentee { name: member.name, total: member.total })
-  if @absentees.size > max_absentees { @absentees.remove(0) }
 }
 
 fn Room.take_total(edit self, name: Name) -> Int {
   position = @absentees.find_where(absentee => absentee.name == name) else return 0
   @absentees.remove(position).total
+}
+
+// Does the room hold just the points that it did under every name, present or absent? Only the name
+// that has been absent longest may have been forgotten, and only if the room remembered 100.
+spec fn Room.has_the_points_of(self, before: Room) -> Bool {
+  every name: Name {
+    @points_under(name) == before.points_under(name)
+      or (before.absentees.size == 100 and name == before.absentees[0].name)
+  }
+}
+
+spec fn Room.points_under(self, name: Name) -> Int {
+  @members.sum(member => if member.name == name { member.total } else { 0 })
+    + @absentees.sum(absentee => if absentee.name == name { absentee.total } else { 0 })
 }
 
 pub fn Room.act(edit self, client: ClientId, action: Action) fails Refusal {

@@ -61,8 +61,32 @@ pub fn request_keeps_secret(
     room.seat_behind(request),
     before.names,
   )
+  prove before.game.phase() == twin_before.game.phase() and twin.is_playing()
+  prove identical(room.previous, twin.previous) and room.games_begun == twin.games_begun
   refusal = room.handle(request, now)
   twin_refusal = twin.handle(request, now)
+
+  // Only `look` may be answered differently. Taking the others a kind at a time keeps this quick.
+  prove if request is :act(_, :walkthrough(_)) {
+    refusal == twin_refusal and room.unsent == twin.unsent
+  }
+
+  prove if request is :act(_, :dismiss(_) | :start) {
+    refusal == twin_refusal and room.unsent == twin.unsent
+  }
+
+  prove if request is :join(_, _) | :act(_, :bot(_, _)) {
+    refusal == twin_refusal and room.unsent == twin.unsent
+  }
+
+  prove if request is :leave(_) | :time_out {
+    refusal == twin_refusal and room.unsent == twin.unsent
+  }
+
+  prove if request is :act(_, :play(_) | :pass | :name(_)) {
+    refusal == twin_refusal and room.unsent == twin.unsent
+  }
+
   prove refusal == twin_refusal
   spec is_hidden = room.is_playing() and room.sitting().game.might_be(twin.sitting().game)
   prove if is_hidden { room.is_twin_of(twin) }
@@ -116,6 +140,7 @@ spec fn Room.is_still_hiding(self, twin: Room) -> Bool {
 spec fn Room.tells_no_more(self, twin: Room, sent: [Message], twin_sent: [Message]) -> Bool {
   sent.size == twin_sent.size and every at, message in sent {
     message.to == twin_sent[at].to
+      and message.is_farewell == twin_sent[at].is_farewell
       and (message.text == twin_sent[at].text or @shows_a_difference(twin, message.to))
   }
 }
