@@ -146,8 +146,6 @@ pub proof fn keeps_secret(game: Game, twin: Game, reader: Seat?, names: [Text]) 
     text == other
   }
 
-  prove game.phase() == twin.phase()
-
   if looks_the_same(game, twin, reader) and reader is some(seat) {
     prove game.island.view_from(seat) == twin.island.view_from(seat)
   }

@@ -21,11 +21,12 @@ pub fn opening_keeps_secret(
   var twin = copy room
   room.begin(truth, seed)
   twin.begin(other_truth, seed)
+
+  // The games have the same opener and cards, and the rooms keep the same game from before.
   proof game.begin_as_twins(truth, other_truth, (old room).next_opener(), seed)
   prove room.is_twin_of(twin)
   proof views_keep_secret(room.members, room.sitting(), twin.sitting())
   prove room.tells_no_more(twin, room.unsent, twin.unsent)
-  prove room.is_playing()
   spec is_opened_by_person =
     not room.sitting().game.is_waiting_for_a_computer(room.sitting().levels)
   proof delivery_keeps_secret(room, twin, now)
