@@ -202,6 +202,8 @@ everyone has heard in the game.
   five of them reply within half a second (test/logicians.py). By hand, they took 3 ms at most.
 - `bot`, `dismiss`, and that a room ends with its last person (src/main.tests). That a person who is
   dismissed can do nothing more on that connection (src/state.tests).
+- On the built server, a room that more than 100 names have left, and that someone who is dismissed
+  while typing still gets the goodbye (test/evening.py).
 - Rooms, players who act at the same time, and shutting down (src/main.tests).
 
 ## What's checked at run time
