@@ -37,7 +37,8 @@ out. Your hand shows just that side if you can already see which it is.
 
 Then the bell rings, and everyone hears who could now be certain. Those players have one try at
 naming their color, for 1 point plus 1 for each rival who is still in the dark. The others play on,
-until all have been called. So you want a card that tells you a lot and your rivals little.
+until all have been called. So you want a card that tells you a lot and your rivals little. Your
+choice may hint at the marks that you see, but the bell takes no evidence from why anyone chose a move.
 
     Round 1. Ann says: "At least one of Ann and Bo is blue."
     The bell rings. Ann could now be certain. Still in the dark: Bo and Cy.
@@ -68,8 +69,8 @@ However you leave, the room remembers your total, with any points from the game 
 next enters that room under your name, person or computer player, goes on from it. A room remembers
 the last 100 absent names that have points, and it ends, totals and all, when its last person leaves.
 
-"Running totals" lists only those who are present. If you come back during a game, you watch it, see
-no marks, and play in the next. Your wait for a first turn starts afresh.
+"Running totals" lists only those who are present. If you join or come back during a game, you hear
+what's public, see no marks, and play in the next.
 
 Nobody in a room is dropped merely for keeping quiet. But between games, anyone in a room may
 `dismiss` anyone else in it, such as a player who has walked away, or a dead connection that's holding
@@ -80,9 +81,8 @@ typed is carried out. They may rejoin at once.
 
 A computer player sees what a person in its seat would, moves at once, and always names the right
 color. An `easy` one plays its first card. A `sharp` one tries each card in each color that it might
-be wearing, and plays the one that would score it the most in all at the next bell. Its choice
-may hint at the marks that it sees, as a person's may, but the bell only goes by what's read out.
-Neither kind ever passes.
+be wearing, and plays the one that would score it the most in all at the next bell. Neither kind
+ever passes.
 
 Between games, the one that was added last gives up its place in a full room to a person.
 
