@@ -700,10 +700,7 @@ test "a pass starts the next turn's time, and one that's refused doesn't" with s
 
 // Ann, Bo and Cy join, and play the puzzle until Bo has scored 2 points and it's Cy's turn.
 fn with_bo_ahead(scenario: fn()) {
-  with_marks([:red, :red, :green], puzzle_seed(), () => {
-    join(trio)
-    open_the_puzzle()
-    _ = send("Bo", "pass")
+  with_ann_and_bo_called(() => {
     _ = send("Ann", "name blue")
     expect send("Bo", "name red").contains("Bo names red, and scores 2 points!")
     scenario()
@@ -940,5 +937,97 @@ test "the prompt stops offering a pass that would be refused, until a card is pl
     expect send("Ann", "pass") == "Another pass would tell nobody anything. Type `play NUMBER`.\n"
     _ = send("Ann", "play 1")
     expect receive("Bo").ends_with(may_pass)
+  })
+}
+
+// Ann, Bo and Cy are red, red and green, and play the puzzle until Ann and Bo are called.
+fn with_ann_and_bo_called(scenario: fn()) {
+  with_marks([:red, :red, :green], puzzle_seed(), () => {
+    join(trio)
+    open_the_puzzle()
+    _ = send("Bo", "pass")
+    scenario()
+  })
+}
+
+// Reads and drops whatever has arrived on these connections.
+fn drain(connections: [Str]) {
+  for connection in connections { _ = receive(connection) }
+}
+
+test "`look` shows each player their view once, and only the cards and prompt that are theirs"
+    with scenarios {
+  with_ann_and_bo_called(() => {
+    _ = send("Ann", "name blue")
+    drain(trio)
+    history = "In room lagoon: Ann, Bo, Cy.\n{someone_is_red}{silence}{bo_passes}{ann_and_bo_know}"
+      + "Ann names blue, but is red. No points.\n"
+    waiting = "Waiting for Bo to name a color.\n"
+    expect send("Ann", "look") == "{history}You see: Bo is red, Cy is green.\n{waiting}"
+    expect send("Bo", "look")
+      == "{history}You're called! You see: Ann is red, Cy is green.\nType `name COLOR` for 2 points.\n"
+
+    to_cy = send("Cy", "look")
+    expect to_cy.starts_with("{history}You see: Ann is red, Bo is red.\nYour cards")
+    expect listed_cards(to_cy).size == 3 and to_cy.ends_with(waiting)
+  })
+}
+
+test "a called player whose time runs out has had their try" with scenarios {
+  with_ann_and_bo_called(() => {
+    _ = send("Bo", "name red")
+    drain(trio)
+    wait(5m + 1s)  // Deadlines are checked once a second.
+    expect receive("Ann")
+      == "Time's up.\nAnn names no color, and is red. No points.\nWaiting for Cy to play a card.\n"
+    expect send("Ann", "name red") == "You've had your try in this game.\n"
+  })
+}
+
+test "a computer player that takes a leaver's name gets their total, but not their seat"
+    with scenarios {
+  with_bo_ahead(() => {
+    _ = send("Bo", "quit")
+    drain(["Ann"])
+    expect send("Ann", "bot bo sharp") == "Bo joins. In room lagoon: Ann, Cy, Bo (sharp).\n"
+    let_cy_finish()
+    heard = receive("Ann")
+    expect ["Bo says", "Bo passes", "Bo names"].all(words => not heard.contains(words))
+    expect heard.ends_with("{first_totals}\nType `start` to play again.\n")
+  })
+}
+
+test "lines before a `quit` are answered, and those after it aren't carried out" with scenarios {
+  after_first_game(() => {
+    seen = send("Ann", "look")
+    reply = write_bytes("Ann", "look\nquit\nstart\n", 1s)
+    expect reply.bytes().utf8_lossy() == "{seen}Goodbye.\n" and reply.is_closed()
+    for hearer in ["Bo", "Cy"] { expect receive(hearer) == "Ann leaves.\n" }
+  })
+}
+
+test "an abandoned game's walkthrough can be had during the next" with scenarios {
+  with_marks([:red, :red, :green], 0, () => {
+    join(trio)
+    _ = start_game(trio)
+    join(["Di"])
+    for player in trio { _ = send(player, "quit") }
+    _ = send("Di", "bot kai easy\nbot lea easy\nstart")
+
+    worn = "The marks were: Ann red, Bo red, Cy green. In short, RRG.\n"
+    no_steps = "No card was played, so nothing was ruled out.\n"
+    expect send("Di", "walkthrough") == "From game 1:\n=== Walkthrough ===\n{worn}\n{no_steps}"
+    expect send("Di", "walkthrough 1") == no_steps
+  })
+}
+
+test "a bad number, color or name is refused as such, even before joining" with scenarios {
+  with_server(() => {
+    drain(["new"])
+    expect send("new", "play two") == "That needs a number.\n"
+    expect send("new", "walkthrough last") == "That needs a number.\n"
+    expect send("new", "name mauve") == "The colors are red, green and blue.\n"
+    expect send("new", "bot a:b clever") == "A name is 1 to 16 letters or digits.\n"
+    expect send("new", "join 007 ABCDEFGHIJKLMNOP") == "007 joins. In room abcdefghijklmnop: 007.\n"
   })
 }
