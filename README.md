@@ -186,7 +186,7 @@ everyone has heard in the game.
 
 - All the wording, including that a card's words mean what the server takes them to mean, and the
   walkthrough's reasons and counts. In test/logicians.py, bots play the built server from its words
-  alone, with and without passes and computer players, and check each hand, announcement, refused
+  alone, with and without passes and computer players, and check each hand, bell, refused
   pass, score, winner and ranking against their own reasoning.
 - That the whole server keeps your color secret, by playing games that differ in one mark side by
   side (src/main.tests, and with generated moves, src/room.tests).

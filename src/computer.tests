@@ -36,7 +36,7 @@ test "a sharp player only supposes the colors that it can't rule out" {
     is_front: false,
   }))
 
-  outlook.known.learn(:announced([false, false, false]))
+  outlook.known.learn(:bell([false, false, false]))
   expect outlook.open_colors() == [:red, :green]
   expect outlook.worths() == [2 + 2, 2 + 3, 2 + 1]
   expect outlook.choose_card(:sharp) == 2

@@ -82,11 +82,11 @@ proof fn idle_pass_is_a_standstill(game: Game, seat: Seat) {
   earlier = game.island.knowledge.history
   history = next.island.knowledge.history
   prove next.standings == game.standings
-  prove next.events[heard + 1] is :announced(newly_certain, _) and newly_certain.is_empty()
+  prove next.events[heard + 1] is :bell(newly_certain, _) and newly_certain.is_empty()
   prove history.size == heard + 2
   prove history[..heard + 1] == earlier + [:passed(seat)]
   same_certainty(players, earlier, history[..heard + 1])
-  prove history[heard + 1] is :announced(certain)
+  prove history[heard + 1] is :bell(certain)
     and certain.size == players
     and every player, standing in game.standings { certain[player] == (standing is :finished(_)) }
 

@@ -42,7 +42,7 @@ pub type Phase = speaking(Seat) | naming | over
 pub type Event =
   | said(round: Int, speaker: Seat, statement: Statement)
   | passed(round: Int, speaker: Seat)
-  | announced(newly_certain: List<Int>, uncertain: List<Int>)
+  | bell(newly_certain: List<Int>, uncertain: List<Int>)
   | named(seat: Seat, guess: Color?, color: Color, points: Int)
 
 // The lists of standings, hands and absences have an item for each seat.
@@ -109,7 +109,7 @@ spec fn reports(event: Event, evidence: Evidence, players: Int) -> Bool {
   match event {
     :said(_, speaker, statement) => evidence == :said(speaker, statement)
     :passed(_, speaker) => evidence == :passed(speaker)
-    :announced(_, uncertain) => evidence is :announced(certain)
+    :bell(_, uncertain) => evidence is :bell(certain)
       and certain.size == players
       and every seat: Int {
         uncertain.has(seat) == (0 <= seat < certain.size and not certain[seat])
@@ -186,7 +186,7 @@ pub fn Game.hand_shown_to(self, seat: Seat) -> List<List<Statement>> {
   @hands[seat].map(card => card.sides_open_to(seen))
 }
 
-// Plays the card with this number, counting from 1, and announces who is then certain.
+// Plays the card with this number, counting from 1, and rings the bell.
 pub fn Game.play(edit self, seat: Seat, number: Int) fails Refusal {
   // The speaker can play any card in their hand, and nobody else can play.
   claim succeeds
@@ -254,7 +254,7 @@ pub fn Game.play(edit self, seat: Seat, number: Int) fails Refusal {
   @end_turn(seat)
 }
 
-// Takes a turn with nothing read out, and announces who is then certain.
+// Takes a turn with nothing read out, and rings the bell.
 pub fn Game.pass(edit self, seat: Seat) fails Refusal {
   spec before = old self
   spec heard = before.events.size
@@ -303,7 +303,7 @@ pub fn Game.pass(edit self, seat: Seat) fails Refusal {
   @rounds += 1
   @events.push(:passed(@rounds, seat))
   @end_turn(seat)
-  is_silent = @events.last() is some(:announced([], _))
+  is_silent = @events.last() is some(:bell([], _))
   if is_silent and @island.knowledge.possible.size == arrangements { @idle_passes += 1 }
 }
 
@@ -334,10 +334,10 @@ fn Game.end_turn(edit self, seat: Seat) {
   @call_the_certain()
   prove every player in 0..@standings.size {
     (@standings[player] is :called(_))
-      == (@events[heard] is :announced(newly_certain, _) and newly_certain.has(player))
+      == (@events[heard] is :bell(newly_certain, _) and newly_certain.has(player))
   }
 
-  prove @events[heard] is :announced(newly_certain, _)
+  prove @events[heard] is :bell(newly_certain, _)
     and called_among(@standings, @has_left, @standings.size)
       == range_list(0, @standings.size)
         .filter(player => newly_certain.has(player) and before.has_left[player])
@@ -349,7 +349,7 @@ fn Game.end_turn(edit self, seat: Seat) {
 // game come from `before` to stand just as that bell leaves it?
 spec fn Game.ends_with_bell(self, at: Int, before: Game) -> Bool {
   if before.standings.size != @standings.size { return false }
-  some(:announced(newly_certain, uncertain)) = @events.get(at) else return false
+  some(:bell(newly_certain, uncertain)) = @events.get(at) else return false
 
   // Just those whom it names are called, for 1 point and 1 more for each who is still in the dark.
   are_called = every player, standing in @standings {
@@ -376,7 +376,7 @@ spec fn is_bell(event: Event, before: Game, history: [Evidence]) -> Bool {
   players = before.standings.size
   truth = before.island.true_marks()
   seats = range_list(0, players)
-  event is :announced(newly_certain, uncertain)
+  event is :bell(newly_certain, uncertain)
     and uncertain == seats.filter(seat => not is_certain(players, history, truth, seat))
     and newly_certain == seats.filter(
       seat => is_certain(players, history, truth, seat) and before.standings[seat] is :wondering
@@ -397,19 +397,19 @@ fn Game.call_the_certain(edit self) {
   claim every seat, before in old @standings {
     if before is :wondering and (old self).is_certain_at(seat) {
       @standings[seat] is :called(stake)
-        and @events[heard] is :announced(_, uncertain)
+        and @events[heard] is :bell(_, uncertain)
         and stake == 1 + uncertain.size
     } else {
       @standings[seat] == before
     }
   }
 
-  certain = @island.announce()
+  certain = @island.ring_bell()
   seats = List.filled_by(@standings.size, seat => seat)
   prove seats == range_list(0, @standings.size)
   uncertain = seats.filter(seat => not certain[seat])
   @events.push(
-    :announced(seats.filter(seat => certain[seat] and @standings[seat] is :wondering), uncertain)
+    :bell(seats.filter(seat => certain[seat] and @standings[seat] is :wondering), uncertain)
   )
   for seat, edit standing in @standings {
     if certain[seat] and standing is :wondering { standing = :called(1 + uncertain.size) }
@@ -442,7 +442,7 @@ pub fn Game.name(edit self, seat: Seat, guess: Color) fails Refusal {
   @deal()
 }
 
-// The player's mark stays in the game, and so do the announcements about what they could know.
+// The player's mark stays in the game, and the bell goes on judging what they could know.
 pub fn Game.leave(edit self, seat: Seat) {
   @has_left[seat] = true
   :called(stake) = @standings[seat] else return
@@ -529,7 +529,7 @@ fn cards_to_deal(known: Knowledge) -> List<Card> {
   deck = cards.deck(known.players)
   open = deck.filter(card => known.is_open(card))
 
-  // If an announcement has left one arrangement, any statement will bring on the last announcement.
+  // If a bell has left one arrangement, any statement will bring on the last bell.
   if open.is_empty() { deck } else { open }
 }
 

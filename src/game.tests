@@ -226,7 +226,7 @@ fn model_choice(games: [Game], seat: Seat) -> Int {
       var tried = copy game
       tried.play(seat, number)
       if tried.standings[seat] is :called(stake) { worth += stake }
-      :announced(newly_certain, _) = tried.events[game.events.size + 1] else panic("no bell")
+      :bell(newly_certain, _) = tried.events[game.events.size + 1] else panic("no bell")
       rivals += newly_certain.count(player => player != seat)
     }
 

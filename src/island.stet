@@ -49,19 +49,19 @@ pub fn Island.pass(edit self, speaker: Seat) {
   @knowledge.learn(:passed(speaker))
 }
 
-// Announces who is certain, and returns that for each seat.
-pub fn Island.announce(edit self) -> List<Bool> {
-  // Everyone is judged by the history as it was before the announcement.
+// Tells everyone who is certain, and returns that for each seat.
+pub fn Island.ring_bell(edit self) -> List<Bool> {
+  // Everyone is judged by the history as it was before the bell.
   claim result.size == @knowledge.players
   claim every seat in 0..result.size {
     result[seat] == is_certain(@knowledge.players, (old self).knowledge.history, @truth, seat)
   }
 
-  claim @knowledge.history == (old self).knowledge.history + [:announced(result)]
+  claim @knowledge.history == (old self).knowledge.history + [:bell(result)]
   claim @truth == old @truth
 
   certain = @knowledge.who_is_certain(@truth)
-  @knowledge.learn(:announced(certain))
+  @knowledge.learn(:bell(certain))
   certain
 }
 

@@ -7,21 +7,21 @@ test "as in the old puzzle, n red islanders all know after n rounds, and not bef
   var island = Island(List.filled_by(players, seat => if seat < reds { :red } else { :blue }))
   for round in 1..=reds {
     _ = island.read_out(0, someone_is_red)
-    expect island.announce() == List.filled_by(players, seat => round == reds and seat < reds)
+    expect island.ring_bell() == List.filled_by(players, seat => round == reds and seat < reds)
   }
 }
 
-test "a player who learns from an announcement is only named in the next" {
+test "a player who learns from a bell is only named in the next" {
   var island = Island([:red, :blue, :green])
   _ = island.read_out(0, :at_least(1, :green))
-  expect island.announce() == [false, false, true]
+  expect island.ring_bell() == [false, false, true]
 
   // Seat 0 can only be certain if seat 1 isn't red, and seat 1 then knows that it must be blue.
   _ = island.read_out(1, :either(0, 1, :red))
-  expect island.announce() == [true, false, true]
+  expect island.ring_bell() == [true, false, true]
   expect island.knowledge.colors_open_to(island.truth, 1) == [:blue]
   _ = island.read_out(2, :at_least(1, :green))
-  expect island.announce() == [true, true, true]
+  expect island.ring_bell() == [true, true, true]
 }
 
 // The spec's definition, word for word, over a plain list.
@@ -42,7 +42,7 @@ type Truth = List<Color> where 3 <= it.size <= 5
 type Picks = List<u8> where it.size <= 10
 
 // The model is never shown a mark, so this also finds that showing a certain player's helps nobody.
-test "announcements agree with a plain model" (truth: Truth, picks: Picks) {
+test "bells agree with a plain model" (truth: Truth, picks: Picks) {
   deck = cards.deck(truth.size)
   var island = Island(truth), worlds = marks.all_arrangements(truth.size)
   for pick in picks {
@@ -52,7 +52,7 @@ test "announcements agree with a plain model" (truth: Truth, picks: Picks) {
     expected = model_certain(said, truth)
     worlds = said.filter(world => model_certain(said, world) == expected)
 
-    expect island.announce() == expected
+    expect island.ring_bell() == expected
     for seat, is_certain in expected {
       if is_certain { expect island.show(seat) == truth[seat] }
     }

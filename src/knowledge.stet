@@ -2,12 +2,11 @@
 import ./cards { Card, Statement }
 import ./marks { Arrangement, Color, PlayerCount, Seat, recolored }
 
-// Something that everyone heard. An announcement says, for each seat, whether its player is
-// certain.
+// Something that everyone heard. A bell says, for each seat, whether its player is certain.
 pub type Evidence =
   | said(speaker: Seat, statement: Statement)
   | passed(speaker: Seat)
-  | announced(certain: List<Bool>)
+  | bell(certain: List<Bool>)
   | shown(seat: Seat, color: Color)
 
 // Could everyone have heard this history, if the marks were arranged this way?
@@ -20,7 +19,7 @@ pub spec fn fits(players: Int, history: [Evidence], arrangement: Arrangement) ->
   fits(players, earlier, arrangement) and match last {
     :said(_, statement) => statement.is_true_of(arrangement)
     :passed(_) => true
-    :announced(certain) => certain.size == players and every seat in 0..players {
+    :bell(certain) => certain.size == players and every seat in 0..players {
       certain[seat] == is_certain(players, earlier, arrangement, seat)
     }
     :shown(seat, color) => arrangement.get(seat) == color
@@ -115,7 +114,7 @@ fn Knowledge.agrees(self, evidence: Evidence, arrangement: Arrangement) -> Bool 
   match evidence {
     :said(_, statement) => statement.is_true_of(arrangement)
     :passed(_) => true
-    :announced(certain) => @who_is_certain(arrangement) == certain
+    :bell(certain) => @who_is_certain(arrangement) == certain
     :shown(seat, color) => arrangement.get(seat) == color
   }
 }

@@ -10,7 +10,7 @@ pub fn event(event: Event, names: [Text]) -> Text {
     :said(round, speaker, statement) =>
       "\nRound {round}. {names[speaker]} says: \"{statement.words(names)}\""
     :passed(round, speaker) => "\nRound {round}. {names[speaker]} passes."
-    :announced(newly_certain, uncertain) => {
+    :bell(newly_certain, uncertain) => {
       called = if newly_certain.is_empty() {
         "Silence."
       } else {

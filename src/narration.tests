@@ -3,9 +3,9 @@ const names: List<Text> = ["Ann", "Bo", "Cy"]
 fn words(happening: Event) -> Text { event(happening, names) }
 
 test words {
-  :announced([], [0, 1, 2]) => "The bell rings. Silence. Still in the dark: Ann, Bo and Cy."
-  :announced([0, 2], [1])   => "The bell rings. Ann and Cy could now be certain. Still in the dark: Bo."
-  :announced([1], [])       => "The bell rings. Bo could now be certain."
+  :bell([], [0, 1, 2])      => "The bell rings. Silence. Still in the dark: Ann, Bo and Cy."
+  :bell([0, 2], [1])        => "The bell rings. Ann and Cy could now be certain. Still in the dark: Bo."
+  :bell([1], [])            => "The bell rings. Bo could now be certain."
   :named(1, :red, :red, 1)  => "Bo names red, and scores 1 point!"
   :named(1, :blue, :red, 0) => "Bo names blue, but is red. No points."
   :named(1, none, :red, 0)  => "Bo names no color, and is red. No points."
@@ -13,12 +13,12 @@ test words {
 
 const six: List<Text> = ["Ann", "Bo", "Cy", "Di", "Ed", "Flo"]
 
-test "an announcement has each name on the right side, whoever is certain" {
+test "a bell has each name on the right side, whoever is certain" {
   chosen = each(0..64)
   seats = List.filled_by(6, seat => seat)
   certain = seats.filter(seat => (chosen >> seat) & 1 == 1)
   uncertain = seats.filter(seat => not certain.has(seat))
-  (called, rest) = event(:announced(certain, uncertain), six).cut_text("Still in the dark")
+  (called, rest) = event(:bell(certain, uncertain), six).cut_text("Still in the dark")
   for seat, name in six {
     expect called.count(name) == if certain.has(seat) { 1 } else { 0 }
     expect (rest else "").count(name) == if certain.has(seat) { 0 } else { 1 }

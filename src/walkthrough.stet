@@ -45,7 +45,7 @@ spec fn is_step(step: Step, players: Int, history: [Evidence], at: Int) -> Bool 
   }
 }
 
-// Every statement and announcement is a step, and so is the showing of a mark if that ruled
+// Every statement and bell is a step, and so is the showing of a mark if that ruled
 // anything out. A pass rules nothing out by itself, and is told in the step of its bell.
 fn steps_of(game: Game) -> List<Step> {
   spec players = game.island.knowledge.players
@@ -57,7 +57,7 @@ fn steps_of(game: Game) -> List<Step> {
     every earlier in 0..later { result[earlier].at < result[later].at }
   }
 
-  // No statement or announcement is left out.
+  // No statement or bell is left out.
   claim every at, evidence in history {
     evidence is :shown(_, _) | :passed(_) or any step in result { step.at == at }
   }
@@ -75,7 +75,7 @@ fn steps_of(game: Game) -> List<Step> {
   known = game.island.knowledge
   replayed = replay(known.players, known.history)
   steps = replayed.filter(step => match step.evidence {
-    :said(_, _) | :announced(_) => true
+    :said(_, _) | :bell(_) => true
     :passed(_) => false
     :shown(_, _) => not step.ruled_out.is_empty()
   })
@@ -146,9 +146,9 @@ fn Step.heading(self, names: [Text]) -> Text {
   what = match @evidence {
     :said(speaker, statement) => "{names[speaker]} said: \"{statement.words(names)}\""
     :passed(_) => panic("a pass has no step of its own")
-    :announced(certain) => {
+    :bell(certain) => {
       seats = List.filled_by(certain.size, seat => seat).filter(seat => certain[seat])
-      previous = @before.history.last_where(evidence => evidence is :announced(_))
+      previous = @before.history.last_where(evidence => evidence is :bell(_))
       if seats.is_empty() {
         "The bell: silence."
       } else if previous == @evidence {
@@ -183,10 +183,10 @@ fn Step.reason(self, arrangement: Arrangement, names: [Text]) -> Text {
     :said(_, _) => "The statement would have been false"
     :passed(_) => panic("a pass rules nothing out")
     :shown(seat, _) => "{names[seat]} would have had another color"
-    :announced(certain) => {
+    :bell(certain) => {
       supposed = @before.who_is_certain(arrangement)
       seat = List.filled_by(certain.size, at => supposed[at] != certain[at]).find(true)
-        else panic("the arrangement fits the announcement")
+        else panic("the arrangement fits the bell")
       "{names[seat]} {if supposed[seat] { "would" } else { "wouldn't" }} have been certain"
     }
   }

@@ -22,7 +22,7 @@ fn finished_game(truth: Arrangement, seed: u64, passes: Passes = []) -> Game {
 test "a silence is explained by who would have known" {
   history: List<Evidence> = [
     :said(0, cards.Statement { card: :at_least(1, :red), is_front: true }),
-    :announced([false, false, false]),
+    :bell([false, false, false]),
   ]
 
   silence = replay(3, history)[1]
@@ -99,8 +99,8 @@ test "the printed steps count down from every arrangement to the true one, and e
 
 test "a silence is still called a silence once someone has been called" {
   game = finished_game([:green, :blue, :blue], 1)
-  bells = game.events.filter(event => event is :announced(_, _))
-  expect bells[..2] == [:announced([0], [1, 2]), :announced([], [1, 2])]
+  bells = game.events.filter(event => event is :bell(_, _))
+  expect bells[..2] == [:bell([0], [1, 2]), :bell([], [1, 2])]
 
   headings = whole(game, names[..3]).lines().filter(line => line.contains("The bell: "))
   expect headings[1].contains("The bell: silence.")

@@ -3,7 +3,7 @@
 
 Each bot is a perfect logician that has only the words it was sent. It works out for itself who
 should be called at each ring of the bell, and what its own color is. So this checks the wording of
-the cards and the announcements, as well as the logic behind them. These bots join as people do, and
+the cards and the bells, as well as the logic behind them. These bots join as people do, and
 some rooms have the server's own computer players as well. They pass on none, half or all of their
 turns, depending on the room.
 """

@@ -22,7 +22,7 @@ spec fn is_same_move(event: Event, other: Event) -> Bool {
   match event {
     :said(_, _, statement) => other is :said(_, _, side) and side.card == statement.card
     :named(_, guess, _, _) => other is :named(_, same, _, _) and same == guess
-    :passed(_, _) | :announced(_, _) => false
+    :passed(_, _) | :bell(_, _) => false
   }
 }
 

@@ -135,7 +135,7 @@ proof fn bell_keeps_secret(game: Game, twin: Game, next: Game, next_twin: Game, 
   other = twin.island.true_marks()
   prove history[..at] == next_twin.island.knowledge.history[..at]
 
-  // The announcement is true of both.
+  // The bell is true of both.
   fits_earlier(players, history, other, at + 1)
   fits_earlier(players, history, truth, at + 1)
   prove every player in 0..players {
