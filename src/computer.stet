@@ -2,7 +2,7 @@
 // here can reach its own mark or anyone else's hand.
 import ./cards { Card }
 import ./knowledge { Knowledge, is_certain }
-import ./marks { Arrangement, Color, Seat, View }
+import ./marks { Arrangement, Color, Seat, View, all_seats }
 
 pub type Level = easy | sharp
 
@@ -78,9 +78,7 @@ fn Outlook.worth(self, card: Card) -> Int {
 fn Outlook.rivals_called(self, card: Card) -> Int {
   @open_colors().sum(color => {
     certain = @bell_after(card, marks.supposing(@view, color))
-    List
-      .filled_by(certain.size, seat => seat)
-      .count(seat => seat != @seat and certain[seat] and @is_in_the_dark[seat])
+    all_seats(certain.size).count(seat => seat != @seat and certain[seat] and @is_in_the_dark[seat])
   })
 }
 

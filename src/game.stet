@@ -7,7 +7,7 @@ import ./command { Refusal }
 import ./computer { Level, Outlook }
 import ./island { Island }
 import ./knowledge { Evidence, Knowledge, fits, is_certain }
-import ./marks { Arrangement, Color, Seat }
+import ./marks { Arrangement, Color, Seat, all_seats }
 
 pub const hand_size = 3
 
@@ -31,9 +31,7 @@ pub fn winners(standings: [Standing]) -> List<Int> {
   }
 
   points = standings.map(standing => standing.points())
-  List
-    .filled_by(points.size, seat => seat)
-    .filter(seat => points[seat] > 0 and points[seat] == points.max())
+  all_seats(points.size).filter(seat => points[seat] > 0 and points[seat] == points.max())
 }
 
 pub type Phase = speaking(Seat) | naming | over
@@ -405,8 +403,7 @@ fn Game.call_the_certain(edit self) {
   }
 
   certain = @island.ring_bell()
-  seats = List.filled_by(@standings.size, seat => seat)
-  prove seats == range_list(0, @standings.size)
+  seats = all_seats(@standings.size)
   uncertain = seats.filter(seat => not certain[seat])
   @events.push(
     :bell(seats.filter(seat => certain[seat] and @standings[seat] is :wondering), uncertain)

@@ -6,6 +6,12 @@ pub const max_players = 6
 pub type PlayerCount = Int where min_players <= it <= max_players
 pub type Seat = Int where 0 <= it < max_players
 
+pub fn all_seats(players: Size) -> List<Int> {
+  claim result == range_list(0, players)
+
+  List.filled_by(players, seat => seat)
+}
+
 pub table Color | letter: Str {
   red           | "R"
   green         | "G"

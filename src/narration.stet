@@ -3,7 +3,7 @@
 import ./cards { Statement }
 import ./game { Event, Game, Standing, outcome_of }
 import ./knowledge { look_alike }
-import ./marks { Seat }
+import ./marks { Seat, all_seats }
 
 pub fn event(event: Event, names: [Text]) -> Text {
   match event {
@@ -61,8 +61,7 @@ pub fn prompt(game: Game, reader: Seat?, names: [Text]) -> Text {
   }
 
   if game.phase() is :speaking(speaker) { return "Waiting for {names[speaker]} to play a card." }
-  called =
-    List.filled_by(names.size, seat => seat).filter(seat => game.standings[seat] is :called(_))
+  called = all_seats(names.size).filter(seat => game.standings[seat] is :called(_))
   "Waiting for {who(called, names)} to name a color."
 }
 

@@ -15,7 +15,7 @@ const six: List<Text> = ["Ann", "Bo", "Cy", "Di", "Ed", "Flo"]
 
 test "a bell has each name on the right side, whoever is certain" {
   chosen = each(0..64)
-  seats = List.filled_by(6, seat => seat)
+  seats = all_seats(6)
   certain = seats.filter(seat => (chosen >> seat) & 1 == 1)
   uncertain = seats.filter(seat => not certain.has(seat))
   (called, rest) = event(:bell(certain, uncertain), six).cut_text("Still in the dark")

@@ -2,7 +2,7 @@
 import ./command { Refusal }
 import ./game { Game }
 import ./knowledge { Evidence, Knowledge, fits }
-import ./marks { Arrangement, PlayerCount }
+import ./marks { Arrangement, PlayerCount, all_seats }
 import ./narration { who }
 
 const examples_shown = 4
@@ -147,7 +147,7 @@ fn Step.heading(self, names: [Text]) -> Text {
     :said(speaker, statement) => "{names[speaker]} said: \"{statement.words(names)}\""
     :passed(_) => panic("a pass has no step of its own")
     :bell(certain) => {
-      seats = List.filled_by(certain.size, seat => seat).filter(seat => certain[seat])
+      seats = all_seats(certain.size).filter(seat => certain[seat])
       previous = @before.history.last_where(evidence => evidence is :bell(_))
       if seats.is_empty() {
         "The bell: silence."
