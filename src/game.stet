@@ -249,7 +249,7 @@ pub fn Game.play(edit self, seat: Seat, number: Int) fails Refusal {
   @idle_passes = 0
   @events.push(:said(@rounds, seat, statement))
   prove identical(@hands, before.hands.with_item_at(seat, before.hands[seat].without(number - 1)))
-  @end_turn(seat)
+  _ = @end_turn(seat)
 }
 
 // Takes a turn with nothing read out, and rings the bell.
@@ -300,9 +300,10 @@ pub fn Game.pass(edit self, seat: Seat) fails Refusal {
   @island.pass(seat)
   @rounds += 1
   @events.push(:passed(@rounds, seat))
-  @end_turn(seat)
-  is_silent = @events.last() is some(:bell([], _))
-  if is_silent and @island.knowledge.possible.size == arrangements { @idle_passes += 1 }
+  newly_certain = @end_turn(seat)
+  if newly_certain.is_empty() and @island.knowledge.possible.size == arrangements {
+    @idle_passes += 1
+  }
 }
 
 // Is passing ruled out for now? Every game has to end, and by this point the turn has gone all the
@@ -315,13 +316,15 @@ fn Game.check_turn(self, seat: Seat) fails Refusal {
   }
 }
 
-// Rings the bell, moves the turn on and replaces the cards that are spent.
-fn Game.end_turn(edit self, seat: Seat) {
+// Rings the bell, moves the turn on and replaces the cards that are spent. Returns the seats that
+// the bell called.
+fn Game.end_turn(edit self, seat: Seat) -> List<Int> {
   proved require @phase() is not :naming
 
   spec before = old self
   spec heard = before.events.size
   claim @ends_with_bell(heard, before)
+  claim @events[heard] is :bell(newly_certain, _) and result == newly_certain
   claim @next_seat == (seat + 1) % @standings.size and @is_dealt()
   claim identical(
     (@hands, @shuffler),
@@ -329,7 +332,7 @@ fn Game.end_turn(edit self, seat: Seat) {
   )
 
   @next_seat = (seat + 1) % @standings.size
-  @call_the_certain()
+  called = @call_the_certain()
   prove every player in 0..@standings.size {
     (@standings[player] is :called(_))
       == (@events[heard] is :bell(newly_certain, _) and newly_certain.has(player))
@@ -341,6 +344,7 @@ fn Game.end_turn(edit self, seat: Seat) {
         .filter(player => newly_certain.has(player) and before.has_left[player])
   @forfeit(@has_left)
   @deal()
+  called
 }
 
 // Is the event at this position a bell that's judged by all that was heard before it, and has the
@@ -381,7 +385,8 @@ spec fn is_bell(event: Event, before: Game, history: [Evidence]) -> Bool {
     )
 }
 
-fn Game.call_the_certain(edit self) {
+// Rings the bell, and returns the seats that it calls.
+fn Game.call_the_certain(edit self) -> List<Int> {
   claim if is_solved((old @island).knowledge) {
     every standing in @standings { standing is not :wondering }
   }
@@ -389,6 +394,7 @@ fn Game.call_the_certain(edit self) {
   spec heard = old @events.size
   claim @events.size == heard + 1 and (old @events).is_prefix_of(@events)
   claim is_bell(@events[heard], old self, (old @island).knowledge.history)
+  claim @events[heard] is :bell(newly_certain, _) and result == newly_certain
 
   // Those who are newly certain are called, and nobody else's standing changes.
   claim @standings.size == old @standings.size
@@ -404,13 +410,14 @@ fn Game.call_the_certain(edit self) {
 
   certain = @island.ring_bell()
   seats = all_seats(@standings.size)
+  called = seats.filter(seat => certain[seat] and @standings[seat] is :wondering)
   uncertain = seats.filter(seat => not certain[seat])
-  @events.push(
-    :bell(seats.filter(seat => certain[seat] and @standings[seat] is :wondering), uncertain)
-  )
+  @events.push(:bell(called, uncertain))
   for seat, edit standing in @standings {
     if certain[seat] and standing is :wondering { standing = :called(1 + uncertain.size) }
   }
+
+  called
 }
 
 spec fn Game.is_certain_at(self, seat: Int) -> Bool {
