@@ -1,30 +1,58 @@
 // Replays a finished game, to show what each statement and each ring of the bell ruled out.
+import ./cards { Statement }
 import ./command { Refusal }
 import ./game { Game }
 import ./knowledge { Evidence, Knowledge, fits }
-import ./marks { Arrangement, PlayerCount, all_seats }
+import ./marks { Arrangement, Color, PlayerCount, Seat, all_seats }
 import ./narration { who }
 
 const examples_shown = 4
 const arrangements_per_line = 10
 const no_steps = "No card was played, so nothing was ruled out."
 
-// `at` is the position of the evidence in the history.
-data Step { at: Size, evidence: Evidence, before: Knowledge, ruled_out: List<Arrangement> }
+// What a step is about. A pass rules nothing out by itself, so it's told as part of its bell.
+type Subject =
+  | said(speaker: Seat, statement: Statement)
+  | bell(certain: List<Bool>, passer: Seat?)
+  | shown(seat: Seat, color: Color)
+
+// `at` is the position of the subject in the history.
+data Step { at: Size, subject: Subject, before: Knowledge, ruled_out: List<Arrangement> }
 
 fn replay(players: PlayerCount, history: [Evidence]) -> List<Step> {
-  // Each step lists exactly the arrangements that fitted before it and don't fit after it.
-  claim result.size == history.size
-  claim every at, step in result { step.at == at and is_step(step, players, history, at) }
+  // Everything but a pass has one step, in the order that it was heard.
+  claim every step in result { is_step(step, players, history) }
+  claim every at, evidence in history {
+    evidence is :passed(_) or any step in result { step.at == at }
+  }
 
-  var known = Knowledge(players), steps = List<Step>()
+  claim are_in_order(result)
+
+  var known = Knowledge(players), steps = List<Step>(), passer: Seat? = none
   for at, evidence in history {
     invariant known.players == players and known.history == history[..at]
+    invariant every step in steps { step.at < at and is_step(step, players, history) }
+    invariant every earlier in 0..at {
+      history[earlier] is :passed(_) or any step in steps { step.at == earlier }
+    }
+
+    invariant are_in_order(steps)
+
+    subject: Subject = match evidence {
+      :said(speaker, statement) => :said(speaker, statement)
+      :bell(certain) => :bell(certain, passer.take())
+      :shown(seat, color) => :shown(seat, color)
+      :passed(seat) => {
+        passer = seat
+        known.learn(evidence)
+        continue
+      }
+    }
 
     before = copy known
     known.learn(evidence)
     ruled_out = before.possible.keys().filter(arrangement => not known.possible.has(arrangement))
-    step = Step { at, evidence, before, ruled_out }
+    step = Step { at, subject, before, ruled_out }
     prove known.history == history[..at + 1]
     prove every arrangement: Arrangement {
       step.ruled_out.has(arrangement)
@@ -37,25 +65,36 @@ fn replay(players: PlayerCount, history: [Evidence]) -> List<Step> {
   steps
 }
 
-spec fn is_step(step: Step, players: Int, history: [Evidence], at: Int) -> Bool {
-  0 <= at < history.size and step.evidence == history[at] and every arrangement: Arrangement {
+// Is the step about what was heard at its position, and does it list exactly the arrangements that
+// fitted before that and don't fit after it?
+spec fn is_step(step: Step, players: Int, history: [Evidence]) -> Bool {
+  heard: Evidence = match step.subject {
+    :said(speaker, statement) => :said(speaker, statement)
+    :bell(certain, _) => :bell(certain)
+    :shown(seat, color) => :shown(seat, color)
+  }
+
+  step.at < history.size and heard == history[step.at] and every arrangement: Arrangement {
     step.ruled_out.has(arrangement)
-      == (fits(players, history[..at], arrangement)
-        and not fits(players, history[..at + 1], arrangement))
+      == (fits(players, history[..step.at], arrangement)
+        and not fits(players, history[..step.at + 1], arrangement))
   }
 }
 
-// Every statement and bell is a step, and so is the showing of a mark if that ruled
-// anything out. A pass rules nothing out by itself, and is told in the step of its bell.
+spec fn are_in_order(steps: [Step]) -> Bool {
+  every later in 0..steps.size {
+    every earlier in 0..later { steps[earlier].at < steps[later].at }
+  }
+}
+
+// Every statement and bell is a step, and so is the showing of a mark if that ruled anything out.
 fn steps_of(game: Game) -> List<Step> {
   spec players = game.island.knowledge.players
   spec history = game.island.knowledge.history
 
   // These are steps of the replay, in order, and none comes twice.
-  claim every step in result { is_step(step, players, history, step.at) }
-  claim every later in 0..result.size {
-    every earlier in 0..later { result[earlier].at < result[later].at }
-  }
+  claim every step in result { is_step(step, players, history) }
+  claim are_in_order(result)
 
   // No statement or bell is left out.
   claim every at, evidence in history {
@@ -63,7 +102,7 @@ fn steps_of(game: Game) -> List<Step> {
   }
 
   // A pass has no step apart from its bell's.
-  claim every step in result { step.evidence is not :passed(_) }
+  claim every step in result { history[step.at] is not :passed(_) }
 
   // Each arrangement that was ruled out is accounted for.
   claim every arrangement: Arrangement {
@@ -74,9 +113,8 @@ fn steps_of(game: Game) -> List<Step> {
 
   known = game.island.knowledge
   replayed = replay(known.players, known.history)
-  steps = replayed.filter(step => match step.evidence {
-    :said(_, _) | :bell(_) => true
-    :passed(_) => false
+  steps = replayed.filter(step => match step.subject {
+    :said(_, _) | :bell(_, _) => true
     :shown(_, _) => not step.ruled_out.is_empty()
   })
 
@@ -110,7 +148,7 @@ fn paragraphs(game: Game, names: [Text]) -> List<Text> {
 }
 
 fn Step.summary(self, truth: Arrangement, names: [Text]) -> Text {
-  var lines: List<Text> = [@heading(names)]
+  var lines: List<Text> = [@heading(names), @counts()]
   for (reason, arrangements) in @reasons(names) {
     more = if arrangements.size > examples_shown {
       " and {arrangements.size - examples_shown} more"
@@ -133,7 +171,7 @@ pub fn one_step(game: Game, number: Int, names: [Text]) -> Text fails Refusal {
   }
 
   step = steps[number - 1]
-  var lines: List<Text> = ["{number}. {step.heading(names)}"]
+  var lines: List<Text> = ["{number}. {step.heading(names)}", step.counts()]
   for (reason, arrangements) in step.reasons(names) {
     lines.push("   {reason} in:")
     for row in arrangements.chunks(arrangements_per_line) { lines.push("     {list(row)}") }
@@ -143,28 +181,31 @@ pub fn one_step(game: Game, number: Int, names: [Text]) -> Text fails Refusal {
 }
 
 fn Step.heading(self, names: [Text]) -> Text {
-  what = match @evidence {
+  match @subject {
     :said(speaker, statement) => "{names[speaker]} said: \"{statement.words(names)}\""
-    :passed(_) => panic("a pass has no step of its own")
-    :bell(certain) => {
-      seats = all_seats(certain.size).filter(seat => certain[seat])
-      previous = @before.history.last_where(evidence => evidence is :bell(_))
-      if seats.is_empty() {
-        "The bell: silence."
-      } else if previous == @evidence {
-        "The bell: silence. As before, only {who(seats, names)} could be certain."
-      } else if seats.size == certain.size {
-        "The bell: everyone could be certain."
-      } else {
-        "The bell: only {who(seats, names)} could be certain."
-      }
-    }
+    :bell(certain, none) => @bell_words(certain, names)
+    :bell(certain, some(passer)) => "{names[passer]} passed. {@bell_words(certain, names)}"
     :shown(seat, color) => "{names[seat]} was shown to be {color.name}."
   }
+}
 
-  pass = if @before.history.last() is some(:passed(seat)) { "{names[seat]} passed. " } else { "" }
+fn Step.bell_words(self, certain: [Bool], names: [Text]) -> Text {
+  seats = all_seats(certain.size).filter(seat => certain[seat])
+  last_bell = @before.history.last_where(evidence => evidence is :bell(_))
+  if seats.is_empty() {
+    "The bell: silence."
+  } else if last_bell is some(:bell(certain_before)) and certain_before == certain {
+    "The bell: silence. As before, only {who(seats, names)} could be certain."
+  } else if seats.size == certain.size {
+    "The bell: everyone could be certain."
+  } else {
+    "The bell: only {who(seats, names)} could be certain."
+  }
+}
+
+fn Step.counts(self) -> Text {
   count = @before.possible.size
-  "{pass}{what}\n   Arrangements: {count} -> {count - @ruled_out.size}."
+  "   Arrangements: {count} -> {count - @ruled_out.size}."
 }
 
 // The arrangements that were ruled out, grouped by why.
@@ -179,11 +220,10 @@ fn Step.reasons(self, names: [Text]) -> List<(Text, List<Arrangement>)> {
 
 // What would have gone differently in an arrangement that was ruled out.
 fn Step.reason(self, arrangement: Arrangement, names: [Text]) -> Text {
-  match @evidence {
+  match @subject {
     :said(_, _) => "The statement would have been false"
-    :passed(_) => panic("a pass rules nothing out")
     :shown(seat, _) => "{names[seat]} would have had another color"
-    :bell(certain) => {
+    :bell(certain, _) => {
       supposed = @before.who_is_certain(arrangement)
       seat = List.filled_by(certain.size, at => supposed[at] != certain[at]).find(true)
         else panic("the arrangement fits the bell")

@@ -1,6 +1,3 @@
-import ./cards
-import ./marks { Color }
-
 const names: List<Text> = ["Ann", "Bo", "Cy", "Di", "Ed", "Flo"]
 
 // For each of the first rounds, whether its player passes if they may.
@@ -21,12 +18,13 @@ fn finished_game(truth: Arrangement, seed: u64, passes: Passes = []) -> Game {
 
 test "a silence is explained by who would have known" {
   history: List<Evidence> = [
-    :said(0, cards.Statement { card: :at_least(1, :red), is_front: true }),
+    :said(0, Statement { card: :at_least(1, :red), is_front: true }),
     :bell([false, false, false]),
   ]
 
   silence = replay(3, history)[1]
-  expect silence.heading(names) == "The bell: silence.\n   Arrangements: 19 -> 7."
+  expect silence.heading(names) == "The bell: silence."
+  expect silence.counts() == "   Arrangements: 19 -> 7."
   expect silence.reasons(names).map(((reason, ruled_out)) => "{reason}: {list(ruled_out)}") == [
     "Ann would have been certain: RGG RGB RBG RBB",
     "Bo would have been certain: GRG GRB BRG BRB",
