@@ -6,14 +6,10 @@ import ./computer { Level }
 import ./game { Event, Game, Phase }
 import ./marks { Arrangement, Seat, max_players, min_players }
 import ./narration
+import ./outbox { ClientId, Message, farewell }
 import ./walkthrough
 
 const max_absentees = 100
-
-pub type ClientId = distinct Int
-
-// If `is_farewell` is set, the client has been put out of the room, and is to be disconnected.
-pub data Message { to: ClientId, text: Text, is_farewell: Bool = false }
 
 type Player = person(ClientId) | computer(Level)
 
@@ -142,8 +138,7 @@ fn Room.dismiss(edit self, client: ClientId, name: Name) fails Refusal {
   if @is_playing() { fail Refusal { reason: "Wait until the game is over." } }
 
   if @members[position].player is :person(dismissed) {
-    text = "{@members[own_position].name} has dismissed you. Goodbye."
-    @unsent.push(Message { to: dismissed, text, is_farewell: true })
+    @unsent.push(farewell(dismissed, "{@members[own_position].name} has dismissed you. Goodbye."))
   }
 
   @remove(position)

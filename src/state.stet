@@ -3,17 +3,17 @@
 import shared_state { SharedState, Table, Tx, Visitor }
 import tasks
 import ./command { Action, Name, Refusal }
-import ./room { ClientId, Room }
+import ./outbox { ClientId, Message, Outbox }
+import ./room { Room }
 
-pub const max_outbox_size = 64 << 10  // A client that falls further behind is disconnected.
 const output_added = tasks.Notify.new()
 
 pub shared port Shared = SharedState<State>
 
-// If `is_last` is set, the connection ends once the text is sent.
-pub data Outbox { text: Text = "", is_last: Bool = false }
+// Someone who is dismissed stays connected until their farewell is sent, and may still be typing.
+type Whereabouts = lobby | in_room(Name) | dismissed
 
-data Client { room: Name? = none, outbox: Outbox = Outbox {} }
+data Client { whereabouts: Whereabouts = :lobby, outbox: Outbox = Outbox() }
 
 // A room lasts only while a person is in it, so the listener's limit on connections bounds both
 // tables.
@@ -44,8 +44,8 @@ pub fn State.connect(edit self) -> ClientId {
 }
 
 pub fn State.disconnect(edit self, edit tx: Tx, client: ClientId) {
-  room_name = copy @clients.at(client).room
-  if room_name is some(name) {
+  whereabouts = copy @clients.at(client).whereabouts
+  if whereabouts is :in_room(name) {
     @rooms.at_to_edit(name).leave(client)
     if @rooms.at(name).has_people() { @deliver(edit tx, name) } else { @rooms.remove(name) }
   }
@@ -54,19 +54,20 @@ pub fn State.disconnect(edit self, edit tx: Tx, client: ClientId) {
 }
 
 pub fn State.join(edit self, edit tx: Tx, client: ClientId, name: Name, room_name: Name) {
-  // Someone who has been dismissed is in no room, but may have a line on its way.
-  if @clients.at(client).outbox.is_last { return }
-  if @clients.at(client).room is some(current) {
-    fail Refusal { reason: "You're already in room {current}." }
+  match @clients.at(client).whereabouts {
+    :lobby => {
+      @rooms.get_or_insert(room_name, Room(room_name, @move_time)).join(client, name)
+      @clients.at_to_edit(client).whereabouts = :in_room(room_name)
+      @deliver(edit tx, room_name)
+    }
+    :in_room(current) => fail Refusal { reason: "You're already in room {current}." }
+    :dismissed => {}
   }
-
-  @rooms.get_or_insert(room_name, Room(room_name, @move_time)).join(client, name)
-  @clients.at_to_edit(client).room = room_name
-  @deliver(edit tx, room_name)
 }
 
 pub fn State.act(edit self, edit tx: Tx, client: ClientId, action: Action) {
-  room_name = copy @clients.at(client).room else fail Refusal { reason: "First type `join NAME`." }
+  :in_room(room_name) = copy @clients.at(client).whereabouts
+    else fail Refusal { reason: "First type `join NAME`." }
   @rooms.at_to_edit(room_name).act(client, action)
   @deliver(edit tx, room_name)
 }
@@ -96,33 +97,21 @@ fn State.time_out(edit self, edit tx: Tx, room_name: Name, now: MonotonicTime) {
 
 fn State.deliver(edit self, edit tx: Tx, room_name: Name) {
   messages = @rooms.at_to_edit(room_name).take_messages(Clock.monotonic())
-  for message in messages {
-    if message.is_farewell {
-      @clients.at_to_edit(message.to).room = none
-      @hang_up(edit tx, message.to, message.text)
-    } else {
-      @tell(edit tx, message.to, message.text)
-    }
+  for message in take messages {
+    // A room only says farewell to someone whom it has put out.
+    if message.is_farewell { @clients.at_to_edit(message.to).whereabouts = :dismissed }
+    @post(edit tx, message)
   }
 }
 
-pub fn State.tell(edit self, edit tx: Tx, client: ClientId, text: Str) {
-  edit outbox = @clients.at_to_edit(client).outbox
-  if outbox.is_last { return }
-  outbox.is_last = outbox.text.size > max_outbox_size
-  outbox.text.add(if outbox.is_last { "You fell too far behind. Goodbye." } else { text })
-  outbox.text.push('\n')
+pub fn State.post(edit self, edit tx: Tx, take message: Message) {
+  client = message.to
+  @clients.at_to_edit(client).outbox.add(message)
   tx.wake_all(output_signal(client))
-}
-
-// Ends the connection after these words, unless it already has its last words.
-pub fn State.hang_up(edit self, edit tx: Tx, client: ClientId, text: Str) {
-  @tell(edit tx, client, text)
-  @clients.at_to_edit(client).outbox.is_last = true
 }
 
 pub fn State.has_output(self, client: ClientId) -> Bool { @clients.at(client).outbox.text != "" }
 
 pub fn State.take_outbox(edit self, client: ClientId) -> Outbox {
-  replace(edit @clients.at_to_edit(client).outbox, Outbox {})
+  @clients.at_to_edit(client).outbox.take_waiting()
 }

@@ -1,9 +1,14 @@
+import ./outbox { max_outbox_size }
+
 test "an outbox that isn't emptied stops growing, and ends its connection" {
   var state = State { move_time: 1m }, tx = Tx.for_test()
   client = state.connect()
-  for _ in 0..200 { state.tell(edit tx, client, "x".repeat(1000)) }
+  for _ in 0..200 {
+    state.post(edit tx, Message { to: client, text: "x".repeat(1000) })
+  }
+
   outbox = state.take_outbox(client)
-  expect outbox.is_last and outbox.text.ends_with("You fell too far behind. Goodbye.\n")
+  expect outbox.has_farewell and outbox.text.ends_with("You fell too far behind. Goodbye.\n")
   expect outbox.text.size < max_outbox_size + 1100
 }
 
@@ -42,6 +47,11 @@ data Place { room: Name, name: Name }
 // one might, and goes on typing.
 data Caller { client: ClientId, place: Place? = none, farewell: Text? = none }
 
+fn Caller.whereabouts(self) -> Whereabouts {
+  if @place is some(place) { return :in_room(place.room) }
+  if @farewell is none { :lobby } else { :dismissed }
+}
+
 // Carries out a line as a connection does, and returns what each caller then has to be sent.
 fn State.type_line(edit self, callers: [Caller], who: Who, line: Str) -> List<Text> {
   var tx = Tx.for_test()
@@ -53,17 +63,19 @@ fn State.type_line(edit self, callers: [Caller], who: Who, line: Str) -> List<Te
       :help | :quit => panic("that isn't for a room")
     }
   } catch refusal {
-    @tell(edit tx, client, refusal.reason)
+    @post(edit tx, Message { to: client, text: refusal.reason })
   }
 
-  callers.map(caller => if @clients.at(caller.client).outbox.is_last {
+  callers.map(caller => if @clients.at(caller.client).outbox.has_farewell {
     ""
   } else {
     @take_outbox(caller.client).text
   })
 }
 
-test "between games anyone can put anyone else out of their room, for good and all" (steps: Steps) {
+test "between games anyone can dismiss anyone else, whose connection can then do nothing more" (
+  steps: Steps,
+) {
   var state = State { move_time: 1m }, tx = Tx.for_test()
   var callers = List.filled_by(5, _ => Caller { client: state.connect() })
   for step in [Step.join(0, 0, false), :join(1, 1, false), :join(2, 2, false)] + steps {
@@ -91,9 +103,10 @@ test "between games anyone can put anyone else out of their room, for good and a
     _ = state.type_line(callers, 0, "look")
     for who, caller in callers {
       seen = state.type_line(callers, who, "look")[who]
-      expect state.clients.at(caller.client).outbox
-        == Outbox { text: caller.farewell else "", is_last: caller.farewell is not none }
-      expect state.clients.at(caller.client).room == caller.place?.room
+      client = state.clients.at(caller.client)
+      expect client.outbox.text == (caller.farewell else "")
+      expect client.outbox.has_farewell == (caller.farewell is not none)
+      expect client.whereabouts == caller.whereabouts()
       place = caller.place else continue
       for name in names {
         expect seen.lines()[0].contains(name)

@@ -4,7 +4,7 @@ import shared_state
 import tasks
 import server/listener
 import ./command { Refusal }
-import ./room { ClientId }
+import ./outbox { ClientId, Message, farewell, max_outbox_size }
 import ./state { Shared }
 
 const max_line_size = 256
@@ -60,7 +60,7 @@ pub const options: listener.Options = listener.Options {
   idle_timeout: 10m,  // This is only for a client that hasn't joined a room.
   shutdown_timeout: 4s,
   files_per_connection: 0,
-  memory_per_connection: 4 * state.max_outbox_size,  // an outbox, its copies and a share of a room
+  memory_per_connection: 4 * max_outbox_size,  // an outbox, its copies and a share of a room
   limits: tasks.Limits { cpu: :per_slice(10s), memory: 16 << 20 },
 }
 
@@ -80,16 +80,13 @@ pub fn handle_connection(edit connection: listener.Connection) {
   loop {
     outbox = shared_state.change(Shared, (shared, _) => shared.take_outbox(visit.client))
     connection.send(outbox.text)
-    if outbox.is_last { return }
+    if outbox.has_farewell { return }
 
     line = next_line(edit connection, edit visit) else continue
     if line.is_blank() { continue }
     {
       match command.parse(line) {
-        :quit => shared_state.change(
-          Shared,
-          (shared, tx) => shared.hang_up(edit tx, visit.client, "Goodbye."),
-        )
+        :quit => post(farewell(visit.client, "Goodbye."))
         :help => tell(visit.client, help)
         :in_room(action) =>
           shared_state.change(Shared, (shared, tx) => shared.act(edit tx, visit.client, action))
@@ -131,12 +128,14 @@ fn next_line(edit connection: listener.Connection, edit visit: Visit) -> Text? {
   bytes.utf8_lossy()
 }
 
+fn tell(client: ClientId, text: Str) { post(Message { to: client, text }) }
+
 // Replies go through the outbox too, so that they keep their place among the room's messages.
-fn tell(client: ClientId, text: Str) {
-  shared_state.change(Shared, (shared, tx) => shared.tell(edit tx, client, text))
+fn post(message: Message) {
+  shared_state.change(Shared, (shared, tx) => shared.post(edit tx, message))
 }
 
-// The listener calls this whenever a connection ends, unless handle_connection returned normally.
+// The listener calls this whenever a connection ends, unless it was ended by a farewell.
 pub fn send_goodbye(socket: net.Conn, reason: listener.EndReason) {
   match reason {
     :full => _ = Net.write(socket, "The server is full. Try again later.\n")
