@@ -33,6 +33,23 @@ pub spec fn Game.is_waiting_for_a_computer(self, levels: [Level?]) -> Bool {
   }
 }
 
+// Does the game come to `end` by nothing but its computer players' moves?
+pub spec fn leads_to(game: Game, levels: [Level?], end: Game) -> Bool {
+  decreases max(end.events.size - game.events.size, 0)
+
+  if game.events.size >= end.events.size { return identical(game, end) }
+  after_next_computer(game, levels) is some(next)
+    and next.events.size > game.events.size
+    and leads_to(next, levels, end)
+}
+
+// Only claims use this. They can't make a call that edits, so it works on a copy.
+fn after_next_computer(take game: Game, levels: [Level?]) -> Game? {
+  (seat, level) = try game.next_computer(levels)
+  game.move_computer(seat, level)
+  game
+}
+
 // The first computer player, in the order of the seats, that the game is waiting for.
 fn Game.next_computer(self, levels: [Level?]) -> (Seat, Level)? {
   claim (result is not none) == @is_waiting_for_a_computer(levels)
@@ -96,6 +113,15 @@ fn Game.move_computer(edit self, seat: Seat, level: Level) {
     // With the hands dealt, a move that the game is waiting for is never refused.
     prove not ((old self).is_dealt() and (old self).is_waiting_for(seat))
     panic("a computer player's move was refused")
+  }
+}
+
+// The move that a computer player should make. Only claims use this, so it may read the true marks.
+fn change_made(game: Game, seat: Seat, level: Level) -> Change? {
+  if game.standings[seat] is :called(_) {
+    :name(seat, game.island.true_marks()[seat])
+  } else {
+    :play(seat, game.outlook_of(seat).choose_card(level))
   }
 }
 

@@ -1,4 +1,4 @@
-// Proves that every game ends. `Change` and `outcome_of` are in secrecy/game.stet.
+// Proves that every game ends.
 part of game
 
 // A game begins with its hands dealt. Every change keeps them so, and leaves the game no further
@@ -124,24 +124,6 @@ proof fn same_certainty(players: Int, history: [Evidence], other: [Evidence]) {
       is_certain(players, history, arrangement, seat)
         == is_certain(players, other, arrangement, seat)
     }
-  }
-}
-
-// Would this card rule something out, unless a single arrangement is left?
-spec fn is_worth_playing(card: Card, known: Knowledge) -> Bool {
-  known.is_open(card) or is_solved(known)
-}
-
-spec fn is_solved(known: Knowledge) -> Bool {
-  every one in known.possible {
-    every other in known.possible { one == other }
-  }
-}
-
-// Does everyone have a card to play, and none that's a waste of a turn?
-spec fn Game.is_dealt(self) -> Bool {
-  every hand in @hands {
-    not hand.is_empty() and every card in hand { is_worth_playing(card, @island.knowledge) }
   }
 }
 

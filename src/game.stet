@@ -1,5 +1,5 @@
 // One game: whose turn it is, what's in each hand, and who has scored.
-part autoplay, ending, secrecy/computers, secrecy/game
+part autoplay, changes, ending, secrecy/computers, secrecy/game
 
 import random
 import ./cards { Card, Statement }
@@ -554,4 +554,22 @@ fn refilled(
   }
 
   (hands, shuffler)
+}
+
+// Does everyone have a card to play, and none that's a waste of a turn?
+spec fn Game.is_dealt(self) -> Bool {
+  every hand in @hands {
+    not hand.is_empty() and every card in hand { is_worth_playing(card, @island.knowledge) }
+  }
+}
+
+// Would this card rule something out, unless a single arrangement is left?
+spec fn is_worth_playing(card: Card, known: Knowledge) -> Bool {
+  known.is_open(card) or is_solved(known)
+}
+
+spec fn is_solved(known: Knowledge) -> Bool {
+  every one in known.possible {
+    every other in known.possible { one == other }
+  }
 }

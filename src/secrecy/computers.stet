@@ -63,25 +63,9 @@ pub proof fn computers_keep_secret(
   computers_keep_secret(next, next_twin, levels, end, twin_end)
 }
 
-// Does the game come to `end` by nothing but its computer players' moves?
-pub spec fn leads_to(game: Game, levels: [Level?], end: Game) -> Bool {
-  decreases max(end.events.size - game.events.size, 0)
-
-  if game.events.size >= end.events.size { return identical(game, end) }
-  after_next_computer(game, levels) is some(next)
-    and next.events.size > game.events.size
-    and leads_to(next, levels, end)
-}
-
 // The rest only guides the proofs.
 
 fn after_computer(take game: Game, seat: Seat, level: Level) -> Game? {
-  game.move_computer(seat, level)
-  game
-}
-
-fn after_next_computer(take game: Game, levels: [Level?]) -> Game? {
-  (seat, level) = try game.next_computer(levels)
   game.move_computer(seat, level)
   game
 }
@@ -128,12 +112,4 @@ proof fn next_move_keeps_secret(game: Game, twin: Game, levels: [Level?]) {
   // A color that's named is shown, an easy player's card is its first, and a sharp one's is heard.
   prove change == twin_change
   keeps_secret(game, twin, change)
-}
-
-fn change_made(game: Game, seat: Seat, level: Level) -> Change? {
-  if game.standings[seat] is :called(_) {
-    :name(seat, game.island.true_marks()[seat])
-  } else {
-    :play(seat, game.outlook_of(seat).choose_card(level))
-  }
 }

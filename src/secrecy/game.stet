@@ -13,29 +13,6 @@ pub spec fn Game.might_be(self, other: Game) -> Bool {
   @island.knowledge.possible.has(other.island.true_marks())
 }
 
-// Every way that a game can change. Add a case for each new one.
-pub type Change = play(Seat, Int) | pass(Seat) | name(Seat, Color) | leave(Seat) | time_out
-
-pub data Outcome { game: Game, refusal: Refusal? = none }
-
-// A claim can't make a call that edits, so this works on a copy. To a proof, the result is none if
-// the call panics.
-pub fn outcome_of(take game: Game, change: Change) -> Outcome? {
-  {
-    match change {
-      :play(seat, number) => game.play(seat, number)
-      :pass(seat) => game.pass(seat)
-      :name(seat, guess) => game.name(seat, guess)
-      :leave(seat) => game.leave(seat)
-      :time_out => game.time_out()
-    }
-  } catch refusal {
-    return Outcome { game, refusal }
-  }
-
-  Outcome { game }
-}
-
 // A refusal is the same word for word, and only what's heard in public can part the twins.
 pub spec fn Outcome.matches(self, other: Outcome) -> Bool {
   @refusal == other.refusal and if @game.might_be(other.game) { @game.is_twin_of(other.game) }
