@@ -1,5 +1,6 @@
 // One game: whose turn it is, what's in each hand, and who has scored.
-part autoplay, changes, ending, secrecy/computers, secrecy/game
+part autoplay, changes, ending, pass_limit, secrecy/computers, secrecy/game
+part lemmas/computer_moves, lemmas/passes, lemmas/twin_games
 
 import random
 import ./cards { Card, Statement }

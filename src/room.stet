@@ -1,5 +1,5 @@
 // A room: the players in it, the games that they play, and what each of them is told.
-part secrecy/room
+part secrecy/room, lemmas/twin_rooms
 
 import ./command { Action, Name, Refusal }
 import ./computer { Level }
