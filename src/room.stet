@@ -7,27 +7,9 @@ import ./game { Event, Game, Phase }
 import ./marks { Arrangement, Seat, max_players, min_players }
 import ./narration
 import ./outbox { ClientId, Message, farewell }
+import ./room/member { Member, Player, readers, seated }
+import ./room/totals { Absentees }
 import ./walkthrough
-
-const max_absentees = 100
-
-type Player = person(ClientId) | computer(Level)
-
-// Someone who joined after the latest game began has no seat, and hears only what's public.
-data Member {
-  player: Player,
-  name: Name,
-  seat: Seat? = none,
-  total: Int,
-  waiting_since: Int,  // how many games had begun once they joined, or last spoke first
-}
-
-// Someone who left with points, which wait for whoever next enters under their name.
-data Absentee { name: Name, total: Int }
-type Absentees = List<Absentee> where it.size <= max_absentees
-
-// A member who is a person. Nothing is sent to a computer player.
-data Reader { client: ClientId, seat: Seat? }
 
 // A game, and how far the room has been told about it.
 data Sitting {
@@ -45,7 +27,7 @@ pub type Room {
   name: Name,
   move_time: Duration,
   members: List<Member> = [],
-  absentees: Absentees = [],  // in the order that they left
+  absentees: Absentees = Absentees(),
   latest: Sitting? = none,
   // the game before it, frozen so that no command copies it
   previous: Frozen<FinishedSitting>? = none,
@@ -89,7 +71,7 @@ fn Room.admit(edit self, player: Player, name: Name) fails Refusal {
     @members.last() is some(member)
       and member.name == name
       and member.total
-        == ((old @absentees).first_where(absentee => absentee.name == name)?.total else 0)
+        == ((old @absentees).list.first_where(absentee => absentee.name == name)?.total else 0)
   }
 
   displaced = @making_way_for(player)
@@ -102,7 +84,7 @@ fn Room.admit(edit self, player: Player, name: Name) fails Refusal {
   }
 
   // This comes first, or remembering the one who makes way could push the newcomer's total out.
-  total = @take_total(name)
+  total = @absentees.take_total(name)
   if displaced is some(position) { @remove(position) }
   @members.push(Member { player, name, total, waiting_since: @games_begun })
   @tell_everyone("{name} joins. {@roll_call()}")
@@ -148,34 +130,18 @@ fn Room.remove(edit self, position: Int) {
   claim @has_the_points_of(old self)
 
   member = @members.remove(position)
-  @keep_total(member)
+  @absentees.keep_total(member)
   @tell_everyone("{member.name} leaves.")
   if member.seat is some(seat) and edit @latest is some(sitting) { sitting.game.leave(seat) }
 }
 
-fn Room.keep_total(edit self, member: Member) {
-  if member.total == 0 { return }
-  if @absentees.size == max_absentees { @absentees.remove(0) }
-  @absentees.push(Absentee { name: member.name, total: member.total })
-}
-
-fn Room.take_total(edit self, name: Name) -> Int {
-  position = @absentees.find_where(absentee => absentee.name == name) else return 0
-  @absentees.remove(position).total
-}
-
-// Does the room hold just the points that it did under every name, present or absent? Only the name
-// that has been absent longest may have been forgotten, and only if the room remembered 100.
+// Does the room hold just the points that it did under every name, present or absent?
 spec fn Room.has_the_points_of(self, before: Room) -> Bool {
   every name: Name {
-    @points_under(name) == before.points_under(name)
-      or (before.absentees.size == 100 and name == before.absentees[0].name)
+    totals.points_under(name, @members, @absentees)
+        == totals.points_under(name, before.members, before.absentees)
+      or before.absentees.may_forget(name)
   }
-}
-
-spec fn Room.points_under(self, name: Name) -> Int {
-  @members.sum(member => if member.name == name { member.total } else { 0 })
-    + @absentees.sum(absentee => if absentee.name == name { absentee.total } else { 0 })
 }
 
 pub fn Room.act(edit self, client: ClientId, action: Action) fails Refusal {
@@ -268,10 +234,6 @@ fn Room.next_opener(self) -> Seat {
   @members.find_min_by(member => member.waiting_since) else panic("the room is empty")
 }
 
-fn seated(members: [Member]) -> List<Member> {
-  List.filled_by(members.size, seat => Member { ..members[seat], seat })
-}
-
 fn views(members: [Member], sitting: Sitting) -> List<Message> {
   readers(members).map(reader => Message {
     to: reader.client,
@@ -292,7 +254,7 @@ fn Room.report(edit self, now: MonotonicTime) {
   if is_new_stage { sitting.prompted_at = now }
 
   @unsent.append(told(@members, news, @sitting().names))
-  credit(edit @members, news)
+  totals.credit(edit @members, news)
 
   if not is_new_stage { return }
   if stage.1 is :over {
@@ -307,23 +269,6 @@ fn told(members: [Member], news: [Event], names: [Text]) -> List<Message> {
   news.flat_map(event => to_everyone(members, narration.event(event, names)))
 }
 
-fn credit(edit members: List<Member>, news: [Event]) {
-  // A total grows by just the points that were scored at its owner's seat.
-  claim members.size == old members.size
-  claim every at, before in old members {
-    members[at].total == before.total + news.sum(event => points_for(before.seat, event))
-      and members[at] == Member { ..before, total: members[at].total }
-  }
-
-  for edit member in members {
-    member.total += news.sum(event => points_for(member.seat, event))
-  }
-}
-
-fn points_for(seat: Seat?, event: Event) -> Int {
-  if event is :named(scorer, _, _, points) and seat == scorer { points } else { 0 }
-}
-
 fn prompts(members: [Member], sitting: Sitting) -> List<Message> {
   readers(members).map(reader => Message {
     to: reader.client,
@@ -336,17 +281,7 @@ fn Room.closing_words(self) -> Text {
 }
 
 fn Room.totals(self) -> Text {
-  "Running totals: {ranked(@members).map(member => "{member.name} {member.total}").join(", ")}."
-}
-
-fn ranked(members: [Member]) -> List<Member> {
-  // Everyone is listed once, and nobody is above someone with a higher total.
-  claim is_permutation(result, members)
-  claim every below in 0..result.size {
-    every above in 0..below { result[above].total >= result[below].total }
-  }
-
-  members.sorted_by(member => -member.total)
+  "Running totals: {totals.ranked(@members).map(member => "{member.name} {member.total}").join(", ")}."
 }
 
 fn Room.look(self, client: ClientId) -> Text {
@@ -402,16 +337,10 @@ fn Room.position_of(self, client: ClientId) -> Int {
     else panic("the client isn't in this room")
 }
 
-fn Room.roll_call(self) -> Text {
-  "In room {@name}: {@members.map(member => member.listing()).join(", ")}."
-}
+fn Room.roll_call(self) -> Text { "In room {@name}: {@members.map(listing).join(", ")}." }
 
-fn Member.listing(self) -> Text {
-  if @level() is some(level) { "{@name} ({level.name})" } else { @name }
-}
-
-fn Member.level(self) -> Level? {
-  if @player is :computer(level) { level } else { none }
+fn listing(member: Member) -> Text {
+  if member.level() is some(level) { "{member.name} ({level.name})" } else { member.name }
 }
 
 fn Room.tell(edit self, client: ClientId, text: Str) { @unsent.push(Message { to: client, text }) }
@@ -420,10 +349,4 @@ fn Room.tell_everyone(edit self, text: Str) { @unsent.append(to_everyone(@member
 
 fn to_everyone(members: [Member], text: Str) -> List<Message> {
   readers(members).map(reader => Message { to: reader.client, text })
-}
-
-fn readers(members: [Member]) -> List<Reader> {
-  members.filter_map(member => {
-    if member.player is :person(client) { Reader { client, seat: member.seat } } else { none }
-  })
 }
