@@ -2,35 +2,22 @@
 part secrecy/room, lemmas/twin_rooms
 
 import ./command { Action, Name, Refusal }
-import ./computer { Level }
-import ./game { Event, Game, Phase }
+import ./game { Event, Game }
 import ./marks { Arrangement, Seat, max_players, min_players }
 import ./narration
 import ./outbox { ClientId, Message, farewell }
 import ./room/member { Member, Player, readers, seated }
+import ./room/sitting { FinishedSitting, Sitting }
 import ./room/totals { Absentees }
 import ./walkthrough
-
-// A game, and how far the room has been told about it.
-data Sitting {
-  game: Game,
-  names: List<Text>,     // by seat
-  levels: List<Level?>,  // by seat, with none for a person
-  events_told: Size = 0,
-  prompted_for: (Int, Phase)? = none,  // a round, and a phase in it
-  prompted_at: MonotonicTime? = none,
-}
-
-type FinishedSitting = Sitting where it.game.phase() is :over
 
 pub type Room {
   name: Name,
   move_time: Duration,
   members: List<Member> = [],
   absentees: Absentees = Absentees(),
-  latest: Sitting? = none,
-  // the game before it, frozen so that no command copies it
-  previous: Frozen<FinishedSitting>? = none,
+  current: Sitting? = none,                   // the game that's under way
+  finished: Frozen<FinishedSitting>? = none,  // the last to end, frozen so no command copies it
   games_begun: Int = 0,
   unsent: List<Message> = [],
 }
@@ -39,18 +26,14 @@ pub fn Room.new(name: Name, move_time: Duration) -> Room { Room { name, move_tim
 
 pub fn Room.has_people(self) -> Bool { @members.any(member => member.player is :person(_)) }
 
-// Returns what the calls since the last one have left to be sent, in order. Computer players make
-// their moves first, so only people are prompted. The time for a move starts when its prompt is
-// taken.
+// Call this after each change. It carries the game on as far as it can go without a person, and
+// returns all that has yet to be sent, in order.
 pub fn Room.take_messages(edit self, now: MonotonicTime) -> List<Message> {
   // Whatever has happened, the game is never left waiting for a computer player.
-  claim if @latest is some(sitting) { not sitting.game.is_waiting_for_a_computer(sitting.levels) }
+  claim if @current is some(sitting) { not sitting.game.is_waiting_for_a_computer(sitting.levels) }
 
-  if edit @latest is some(sitting) {
-    sitting.game.move_computers(sitting.levels)
-    @report(now)
-  }
-
+  if edit @current is some(sitting) { sitting.game.move_computers(sitting.levels) }
+  @catch_up(now)
   replace(edit @unsent, [])
 }
 
@@ -132,7 +115,7 @@ fn Room.remove(edit self, position: Int) {
   member = @members.remove(position)
   @absentees.keep_total(member)
   @tell_everyone("{member.name} leaves.")
-  if member.seat is some(seat) and edit @latest is some(sitting) { sitting.game.leave(seat) }
+  if member.seat is some(seat) and edit @current is some(sitting) { sitting.game.leave(seat) }
 }
 
 // Does the room hold just the points that it did under every name, present or absent?
@@ -147,18 +130,9 @@ spec fn Room.has_the_points_of(self, before: Room) -> Bool {
 pub fn Room.act(edit self, client: ClientId, action: Action) fails Refusal {
   match action {
     :start => @start()
-    :play(number) => {
-      seat = @seat_of(client)
-      @sitting().game.play(seat, number)
-    }
-    :pass => {
-      seat = @seat_of(client)
-      @sitting().game.pass(seat)
-    }
-    :name(color) => {
-      seat = @seat_of(client)
-      @sitting().game.name(seat, color)
-    }
+    :play(number) => @move_for(client, (game, seat) => game.play(seat, number))
+    :pass => @move_for(client, (game, seat) => game.pass(seat))
+    :name(color) => @move_for(client, (game, seat) => game.name(seat, color))
     :look => @tell(client, @look(client))
     :walkthrough(step) => @tell(client, @walk_through(step))
     :bot(name, level) => @admit(:computer(level), name)
@@ -166,18 +140,28 @@ pub fn Room.act(edit self, client: ClientId, action: Action) fails Refusal {
   }
 }
 
+fn Room.move_for(edit self, client: ClientId, move: fn(edit Game, Seat) fails Refusal)
+    fails Refusal {
+  own_seat = @members[@position_of(client)].seat
+  edit sitting = @current
+    else fail Refusal { reason: "No game is under way. Type `start` to begin one." }
+  seat = own_seat else fail Refusal { reason: "You'll be dealt into the next game." }
+  move(edit sitting.game, seat)
+}
+
 pub fn Room.is_overdue(self, now: MonotonicTime) -> Bool {
   // The timer asks this of every room, where a panic would end the whole server.
   claim never panics
 
-  @is_playing() and @sitting().prompted_at is some(since) and now - since >= @move_time
+  @current is some(sitting) and sitting.has_waited(@move_time, now)
 }
 
 pub fn Room.time_out_if_overdue(edit self, now: MonotonicTime) {
-  if not @is_overdue(now) { return }
-  is_naming = @sitting().game.phase() is :naming
-  @tell_everyone(if is_naming { "Time's up." } else { "Time's up, so the first card is played." })
-  @sitting().game.time_out()
+  if @is_overdue(now) and edit @current is some(sitting) {
+    is_naming = sitting.game.phase() is :naming
+    sitting.game.time_out()
+    @tell_everyone(if is_naming { "Time's up." } else { "Time's up, so the first card is played." })
+  }
 }
 
 fn Room.start(edit self) fails Refusal {
@@ -207,15 +191,16 @@ fn Room.begin(edit self, truth: Arrangement, seed: u64) {
   claim every seat, member in @members {
     member.player == (old @members)[seat].player
       and member.seat == Seat.of(seat)
-      and @sitting().names[seat] == (old @members)[seat].name
-      and @sitting().levels[seat] == (old @members)[seat].level()
+      and @current is some(sitting)
+      and sitting.names[seat] == (old @members)[seat].name
+      and sitting.levels[seat] == (old @members)[seat].level()
   }
 
   opener = @next_opener()
   @games_begun += 1
   @members[opener].waiting_since = @games_begun
-  @previous = @latest.take().map(sitting => Frozen.of(FinishedSitting(sitting)))
-  @latest = Sitting {
+  sitting = Sitting {
+    number: @games_begun,
     game: Game(truth, opener, seed),
     names: @members.map(member => member.name),
     levels: @members.map(member => member.level()),
@@ -226,7 +211,8 @@ fn Room.begin(edit self, truth: Arrangement, seed: u64) {
   @tell_everyone(
     "Each of you now wears a red, green or blue mark. You have {@move_time} for each move."
   )
-  @unsent.append(views(@members, @sitting()))
+  @unsent.append(views(@members, sitting))
+  @current = sitting
 }
 
 // Speaking first is an advantage, so it goes to whoever has waited longest for it.
@@ -245,24 +231,27 @@ fn views(members: [Member], sitting: Sitting) -> List<Message> {
   })
 }
 
-// Tells the room what has happened since the last report, and whom the game is now waiting for.
-fn Room.report(edit self, now: MonotonicTime) {
-  edit sitting = @sitting()
-  news = copy sitting.game.events[replace(edit sitting.events_told, sitting.game.events.size)..]
-  stage = (sitting.game.rounds, sitting.game.phase())
-  is_new_stage = replace(edit sitting.prompted_for, stage) != stage
-  if is_new_stage { sitting.prompted_at = now }
-
-  @unsent.append(told(@members, news, @sitting().names))
+// Brings the room up to date with its game. It tells the news and credits the points in it. Then it
+// closes the game if that's over, or starts the clock and prompts everyone if a new move is due.
+fn Room.catch_up(edit self, now: MonotonicTime) {
+  edit sitting = @current else return
+  news = sitting.take_news()
+  @unsent.append(told(@members, news, sitting.names))
   totals.credit(edit @members, news)
 
-  if not is_new_stage { return }
-  if stage.1 is :over {
-    @tell_everyone("\n{walkthrough.whole(@sitting().game, @sitting().names)}")
-    return @tell_everyone(@closing_words())
+  if sitting.game.phase() is :over {
+    @close_game()
+  } else if sitting.has_moved_on() {
+    sitting.start_clock(now)
+    @unsent.append(prompts(@members, sitting))
   }
+}
 
-  @unsent.append(prompts(@members, @sitting()))
+fn Room.close_game(edit self) {
+  sitting = @current.take() else panic("no game is under way")
+  @tell_everyone("\n{walkthrough.whole(sitting.game, sitting.names)}")
+  @tell_everyone(@closing_words(sitting))
+  @finished = Frozen.of(FinishedSitting(sitting))
 }
 
 fn told(members: [Member], news: [Event], names: [Text]) -> List<Message> {
@@ -276,8 +265,8 @@ fn prompts(members: [Member], sitting: Sitting) -> List<Message> {
   })
 }
 
-fn Room.closing_words(self) -> Text {
-  "\n{narration.result(@sitting().game.standings, @sitting().names)}\n{@totals()}\nType `start` to play again."
+fn Room.closing_words(self, sitting: Sitting) -> Text {
+  "\n{narration.result(sitting.game.standings, sitting.names)}\n{@totals()}\nType `start` to play again."
 }
 
 fn Room.totals(self) -> Text {
@@ -285,15 +274,14 @@ fn Room.totals(self) -> Text {
 }
 
 fn Room.look(self, client: ClientId) -> Text {
-  sitting = @latest else return @roll_call()
-  seat = @members[@position_of(client)].seat
-  ending = if @is_playing() {
-    narration.situation(sitting.game, seat, sitting.names)
+  if @current is some(sitting) {
+    seat = @members[@position_of(client)].seat
+    "{@roll_call()}\n{recap(sitting.game.events, sitting.names)}{narration.situation(sitting.game, seat, sitting.names)}"
+  } else if @finished is some(sitting) {
+    "{@roll_call()}\n{recap(sitting.game.events, sitting.names)}{@closing_words(sitting)}"
   } else {
-    @closing_words()
+    @roll_call()
   }
-
-  "{@roll_call()}\n{recap(sitting.game.events, sitting.names)}{ending}"
 }
 
 fn recap(events: [Event], names: [Text]) -> Text {
@@ -301,35 +289,16 @@ fn recap(events: [Event], names: [Text]) -> Text {
 }
 
 fn Room.walk_through(self, step: Int?) -> Text fails Refusal {
-  if not @is_playing() and @latest is some(sitting) { return sitting.walk_through(step) }
-  previous = @previous else fail Refusal { reason: "The walkthrough comes when a game is over." }
-  "From game {@games_begun - 1}:\n{previous.walk_through(step)}"
-}
-
-fn Sitting.walk_through(self, step: Int?) -> Text fails Refusal {
-  // No part of it can be had before its game is over.
-  proved require @game.phase() is :over
-
-  number = step else return walkthrough.whole(@game, @names)
-  walkthrough.one_step(@game, number, @names)
+  sitting = @finished else fail Refusal { reason: "The walkthrough comes when a game is over." }
+  text = sitting.walk_through(step)
+  if @is_playing() { "From game {sitting.number}:\n{text}" } else { text }
 }
 
 fn Room.is_playing(self) -> Bool {
   // The proof that marks are hidden stops where this is false, so it mustn't be false too soon.
-  claim if @latest is some(sitting) and sitting.game.phase() is not :over { result }
+  claim if @current is some(sitting) and sitting.game.phase() is not :over { result }
 
-  @latest is some(sitting) and sitting.game.phase() is not :over
-}
-
-fn Room.sitting(self) -> edit Sitting { @latest else panic("no game has begun") }
-
-fn Room.seat_of(self, client: ClientId) -> Seat fails Refusal {
-  if not @is_playing() {
-    fail Refusal { reason: "No game is under way. Type `start` to begin one." }
-  }
-
-  @members[@position_of(client)].seat
-    else fail Refusal { reason: "You'll be dealt into the next game." }
+  @current is not none
 }
 
 fn Room.position_of(self, client: ClientId) -> Int {

@@ -1,3 +1,4 @@
+import ./computer { Level }
 import ./dice
 import ./marks { Color }
 
@@ -41,7 +42,7 @@ fn Room.make(edit self, move: Move) -> List<Message> {
   match move {
     :take_turn(number, color) => for reader in readers(@members) {
       if reader.seat is some(seat) {
-        game = @sitting().game
+        game = @latest().game
         if game.standings[seat] is :called(_) {
           return @make(:act(Int(reader.client), :name(color)))
         }
@@ -50,7 +51,7 @@ fn Room.make(edit self, move: Move) -> List<Message> {
       }
     }
     :pass_turn => for reader in readers(@members) {
-      if reader.seat is some(seat) and @sitting().game.phase() == :speaking(seat) {
+      if reader.seat is some(seat) and @latest().game.phase() == :speaking(seat) {
         return @make(:act(Int(reader.client), :pass))
       }
     }
@@ -72,6 +73,12 @@ fn Room.make(edit self, move: Move) -> List<Message> {
 
 fn Room.has(self, someone: Someone) -> Bool {
   @members.any(member => member.player == :person(ClientId(someone)))
+}
+
+// The game that began last, whether or not it's over.
+fn Room.latest(self) -> read Sitting {
+  if @current is some(sitting) { return sitting }
+  @finished else panic("no game has begun")
 }
 
 fn Room.start_with(edit self, truth: Arrangement, seed: u64) -> List<Message> {
@@ -98,16 +105,16 @@ const every_action: List<Action> = [
 
 // Is this room's game still going, with these marks among those that fit all that's been heard?
 fn Room.might_be(self, truth: Arrangement) -> Bool {
-  @is_playing() and @sitting().game.island.knowledge.possible.has(truth)
+  @is_playing() and @latest().game.island.knowledge.possible.has(truth)
 }
 
 // Do the twin's marks still fit, and has each sharp player played the same card in both rooms?
 fn Room.is_heard_like(self, twin: Room, twin_truth: Arrangement) -> Bool {
   if not @might_be(twin_truth) { return false }
-  for at, event in @sitting().game.events {
+  for at, event in @latest().game.events {
     if event is :said(_, speaker, statement)
-        and @sitting().levels[speaker] == :sharp
-        and twin.sitting().game.events.get(at) is some(:said(_, _, other))
+        and @latest().levels[speaker] == :sharp
+        and twin.latest().game.events.get(at) is some(:said(_, _, other))
         and statement.card != other.card {
       return false
     }
@@ -235,10 +242,10 @@ test "whoever comes and goes, all hear each event once, and a total is what its 
 
   for move in moves + turns {
     games = room.games_begun
-    heard = room.sitting().game.events.size
+    heard = room.latest().game.events.size
     sent = room.make(move)
 
-    sitting = room.sitting()
+    sitting = room.latest()
     events = sitting.game.events[if room.games_begun == games { heard } else { 0 }..]
     news = events.map(event => narration.event(event, sitting.names))
     for member in room.members {
@@ -271,7 +278,7 @@ test "someone who is watching is shown no marks and no cards, and is never asked
     )
   }
 
-  expect news_for(ClientId(3), sent).size == room.sitting().game.events.size
+  expect news_for(ClientId(3), sent).size == room.latest().game.events.size
 }
 
 type Happening = game | come_or_go(Someone)
@@ -324,7 +331,7 @@ fn after_ann_and_lea_are_called(kai: Level?) -> (Room, List<Message>) {
     room.act(ClientId(0), :bot("Lea", :sharp))
     _ = room.start_with([:green, :red, :green], u64(seed))
     _ = room.make(:come_or_go(3))
-    at = room.sitting().game.hand_shown_to(0).find_where(sides => sides[0].card == :alike(0, 2))
+    at = room.latest().game.hand_shown_to(0).find_where(sides => sides[0].card == :alike(0, 2))
       else continue
     sent = room.make(:act(0, :play(at + 1)))
     return (room, sent)
@@ -369,8 +376,8 @@ test "whoever acts, leaves or runs out of time, a game only waits for people" (
   for move in moves + [:take_turn(1, :red), :time_out] {
     for message in sent {
       line = message.text.lines().last_where(line => line.starts_with("Waiting for ")) else continue
-      for seat, name in room.sitting().names {
-        expect room.sitting().levels[seat] is none
+      for seat, name in room.latest().names {
+        expect room.latest().levels[seat] is none
           or not line.words().any(word => word.trim_suffix(",") == name)
       }
     }

@@ -31,15 +31,16 @@ fn after_computers(take room: Room) -> Room? {
 }
 
 proof fn delivery_keeps_secret(room: Room, twin: Room, now: MonotonicTime) {
-  require room.latest is not none, twin.latest is not none
+  require room.current is not none, twin.current is not none
 
   spec is_hidden = room.is_playing() and room.sitting().game.might_be(twin.sitting().game)
   spec are_alike = room.is_twin_of(twin) and room.tells_no_more(twin, room.unsent, twin.unsent)
-  spec waits_for_people = not room.sitting().game.is_waiting_for_a_computer(room.sitting().levels)
+  spec waits_for_people = room.sitting().game.phase() is not :over
+    and not room.sitting().game.is_waiting_for_a_computer(room.sitting().levels)
   claim if (are_alike or not is_hidden)
       and delivered(room, now) is some((next, sent))
       and delivered(twin, now) is some((other, other_sent))
-      and (next.is_still_hiding(other) or (are_alike and room.is_playing() and waits_for_people)) {
+      and (next.is_still_hiding(other) or (are_alike and waits_for_people)) {
     next.is_twin_of(other) and next.tells_no_more(other, sent, other_sent)
   }
 
@@ -49,7 +50,7 @@ proof fn delivery_keeps_secret(room: Room, twin: Room, now: MonotonicTime) {
   levels = room.sitting().levels
   game.only_adds(room.sitting().game, levels, moved.sitting().game)
   game.only_adds(twin.sitting().game, twin.sitting().levels, twin_moved.sitting().game)
-  if are_alike and room.is_playing() and waits_for_people {
+  if are_alike and waits_for_people {
     // No computer player has a move to make.
     prove identical(moved, room) and identical(twin_moved, twin)
   } else if moved.is_still_hiding(twin_moved) {
@@ -66,25 +67,27 @@ proof fn delivery_keeps_secret(room: Room, twin: Room, now: MonotonicTime) {
   }
 
   prove moved.tells_no_more(twin_moved, moved.unsent, twin_moved.unsent)
-  report_keeps_secret(moved, twin_moved, now)
+  catching_up_keeps_secret(moved, twin_moved, now)
 }
 
-fn reported(take room: Room, now: MonotonicTime) -> Room? {
-  room.report(now)
+fn caught_up(take room: Room, now: MonotonicTime) -> Room? {
+  room.catch_up(now)
   room
 }
 
-proof fn report_keeps_secret(room: Room, twin: Room, now: MonotonicTime) {
+proof fn catching_up_keeps_secret(room: Room, twin: Room, now: MonotonicTime) {
   spec are_alike = room.is_twin_of(twin)
     and room.tells_no_more(twin, room.unsent, twin.unsent)
-    and room.is_playing()
-  claim if are_alike and reported(room, now) is some(next) and reported(twin, now) is some(other) {
+    and room.sitting().game.phase() is not :over
+  claim if are_alike
+      and caught_up(room, now) is some(next)
+      and caught_up(twin, now) is some(other) {
     next.is_twin_of(other) and next.tells_no_more(other, next.unsent, other.unsent)
   }
 
   if not are_alike { return }
-  next = reported(room, now) else return
-  other = reported(twin, now) else return
+  next = caught_up(room, now) else return
+  other = caught_up(twin, now) else return
   prove room.sitting().game.phase() == twin.sitting().game.phase()
   prove next.is_twin_of(other)
   prove next.members.size == room.members.size and every at, member in next.members {

@@ -63,7 +63,7 @@ pub fn request_keeps_secret(
     before.names,
   )
   prove before.game.phase() == twin_before.game.phase() and twin.is_playing()
-  prove identical(room.previous, twin.previous) and room.games_begun == twin.games_begun
+  prove identical(room.finished, twin.finished)
   refusal = room.handle(request, now)
   twin_refusal = twin.handle(request, now)
 
@@ -119,21 +119,22 @@ pub fn request_keeps_seats(edit room: Room, request: Request, now: MonotonicTime
 
 // Are these rooms the same in every way, but for the marks and what's waiting to be sent?
 spec fn Room.is_twin_of(self, other: Room) -> Bool {
-  @latest is some(sitting)
-    and other.latest is some(twin)
+  @current is some(sitting)
+    and other.current is some(twin)
     and sitting.game.is_twin_of(twin.game)
     and identical(sitting, Sitting { ..twin, game: sitting.game })
-    and identical(self, Room { ..other, latest: @latest, unsent: @unsent })
+    and identical(self, Room { ..other, current: @current, unsent: @unsent })
 }
 
 // Is the game still going, with both sets of marks fitting what's been heard, and with any sharp
-// computer players having played the same cards in both?
+// computer players having played the same cards in both? It doesn't suppose that the twin's game is
+// still going too, since that's part of what's claimed.
 spec fn Room.is_still_hiding(self, twin: Room) -> Bool {
-  @latest is some(sitting)
-    and twin.latest is some(other)
+  @current is some(sitting)
+    and (twin.current?.game else twin.finished?.game) is some(other)
     and sitting.game.phase() is not :over
-    and sitting.game.might_be(other.game)
-    and sitting.game.has_same_sharp_cards(other.game, sitting.levels)
+    and sitting.game.might_be(other)
+    and sitting.game.has_same_sharp_cards(other, sitting.levels)
 }
 
 // Do both rooms write to the same clients in the same order, and in the same words to everyone who
@@ -147,7 +148,7 @@ spec fn Room.tells_no_more(self, twin: Room, sent: [Message], twin_sent: [Messag
 }
 
 spec fn Room.shows_a_difference(self, twin: Room, client: ClientId) -> Bool {
-  @latest is some(sitting) and twin.latest is some(other) and any member in @members {
+  @current is some(sitting) and twin.current is some(other) and any member in @members {
     member.player == :person(client)
       and not narration.looks_the_same(sitting.game, other.game, member.seat)
   }
@@ -167,3 +168,5 @@ fn Room.handle(edit self, request: Request, now: MonotonicTime) -> Refusal? {
 
   none
 }
+
+fn Room.sitting(self) -> edit Sitting { @current else panic("no game is under way") }
