@@ -2,11 +2,12 @@
 part secrecy/room, lemmas/twin_rooms
 
 import ./command { Action, Name, Refusal }
-import ./game { Event, Game }
+import ./game { Game }
 import ./marks { Arrangement, Seat, max_players, min_players }
 import ./narration
 import ./outbox { ClientId, Message, farewell }
 import ./room/member { Member, Player, readers, seated }
+import ./room/notices
 import ./room/sitting { FinishedSitting, Sitting }
 import ./room/totals { Absentees }
 import ./walkthrough
@@ -70,7 +71,7 @@ fn Room.admit(edit self, player: Player, name: Name) fails Refusal {
   total = @absentees.take_total(name)
   if displaced is some(position) { @remove(position) }
   @members.push(Member { player, name, total, waiting_since: @games_begun })
-  @tell_everyone("{name} joins. {@roll_call()}")
+  @tell_everyone("{name} joins. {notices.roll_call(@name, @members)}")
   if @is_playing() {
     if player is :person(client) {
       @tell(client, "A game is under way. You'll be dealt into the next one.")
@@ -142,7 +143,7 @@ pub fn Room.act(edit self, client: ClientId, action: Action) fails Refusal {
 
 fn Room.move_for(edit self, client: ClientId, move: fn(edit Game, Seat) fails Refusal)
     fails Refusal {
-  own_seat = @members[@position_of(client)].seat
+  own_seat = @seat_of(client)
   edit sitting = @current
     else fail Refusal { reason: "No game is under way. Type `start` to begin one." }
   seat = own_seat else fail Refusal { reason: "You'll be dealt into the next game." }
@@ -207,11 +208,8 @@ fn Room.begin(edit self, truth: Arrangement, seed: u64) {
   }
 
   @members = seated(@members)
-  @tell_everyone("\n=== Game {@games_begun} ===")
-  @tell_everyone(
-    "Each of you now wears a red, green or blue mark. You have {@move_time} for each move."
-  )
-  @unsent.append(views(@members, sitting))
+  @tell_everyone(notices.opening_words(sitting, @move_time))
+  @unsent.append(notices.views(@members, sitting))
   @current = sitting
 }
 
@@ -220,72 +218,39 @@ fn Room.next_opener(self) -> Seat {
   @members.find_min_by(member => member.waiting_since) else panic("the room is empty")
 }
 
-fn views(members: [Member], sitting: Sitting) -> List<Message> {
-  readers(members).map(reader => Message {
-    to: reader.client,
-    text: narration.view(
-      sitting.game,
-      reader.seat else panic("a member has no seat"),
-      sitting.names,
-    ),
-  })
-}
-
 // Brings the room up to date with its game. It tells the news and credits the points in it. Then it
 // closes the game if that's over, or starts the clock and prompts everyone if a new move is due.
 fn Room.catch_up(edit self, now: MonotonicTime) {
   edit sitting = @current else return
   news = sitting.take_news()
-  @unsent.append(told(@members, news, sitting.names))
+  @unsent.append(notices.news(@members, news, sitting.names))
   totals.credit(edit @members, news)
 
   if sitting.game.phase() is :over {
     @close_game()
   } else if sitting.has_moved_on() {
     sitting.start_clock(now)
-    @unsent.append(prompts(@members, sitting))
+    @unsent.append(notices.prompts(@members, sitting))
   }
 }
 
 fn Room.close_game(edit self) {
   sitting = @current.take() else panic("no game is under way")
   @tell_everyone("\n{walkthrough.whole(sitting.game, sitting.names)}")
-  @tell_everyone(@closing_words(sitting))
+  @tell_everyone(notices.closing_words(@members, sitting))
   @finished = Frozen.of(FinishedSitting(sitting))
 }
 
-fn told(members: [Member], news: [Event], names: [Text]) -> List<Message> {
-  news.flat_map(event => to_everyone(members, narration.event(event, names)))
-}
-
-fn prompts(members: [Member], sitting: Sitting) -> List<Message> {
-  readers(members).map(reader => Message {
-    to: reader.client,
-    text: narration.prompt(sitting.game, reader.seat, sitting.names),
-  })
-}
-
-fn Room.closing_words(self, sitting: Sitting) -> Text {
-  "\n{narration.result(sitting.game.standings, sitting.names)}\n{@totals()}\nType `start` to play again."
-}
-
-fn Room.totals(self) -> Text {
-  "Running totals: {totals.ranked(@members).map(member => "{member.name} {member.total}").join(", ")}."
-}
-
 fn Room.look(self, client: ClientId) -> Text {
+  roll_call = notices.roll_call(@name, @members)
   if @current is some(sitting) {
-    seat = @members[@position_of(client)].seat
-    "{@roll_call()}\n{recap(sitting.game.events, sitting.names)}{narration.situation(sitting.game, seat, sitting.names)}"
+    situation = narration.situation(sitting.game, @seat_of(client), sitting.names)
+    "{roll_call}\n{notices.recap(sitting)}{situation}"
   } else if @finished is some(sitting) {
-    "{@roll_call()}\n{recap(sitting.game.events, sitting.names)}{@closing_words(sitting)}"
+    "{roll_call}\n{notices.recap(sitting)}{notices.closing_words(@members, sitting)}"
   } else {
-    @roll_call()
+    roll_call
   }
-}
-
-fn recap(events: [Event], names: [Text]) -> Text {
-  events.map(event => "{narration.event(event, names)}\n").join("")
 }
 
 fn Room.walk_through(self, step: Int?) -> Text fails Refusal {
@@ -301,21 +266,13 @@ fn Room.is_playing(self) -> Bool {
   @current is not none
 }
 
+fn Room.seat_of(self, client: ClientId) -> Seat? { @members[@position_of(client)].seat }
+
 fn Room.position_of(self, client: ClientId) -> Int {
   @members.find_where(member => member.player == :person(client))
     else panic("the client isn't in this room")
 }
 
-fn Room.roll_call(self) -> Text { "In room {@name}: {@members.map(listing).join(", ")}." }
-
-fn listing(member: Member) -> Text {
-  if member.level() is some(level) { "{member.name} ({level.name})" } else { member.name }
-}
-
 fn Room.tell(edit self, client: ClientId, text: Str) { @unsent.push(Message { to: client, text }) }
 
-fn Room.tell_everyone(edit self, text: Str) { @unsent.append(to_everyone(@members, text)) }
-
-fn to_everyone(members: [Member], text: Str) -> List<Message> {
-  readers(members).map(reader => Message { to: reader.client, text })
-}
+fn Room.tell_everyone(edit self, text: Str) { @unsent.append(notices.to_everyone(@members, text)) }

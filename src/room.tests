@@ -311,12 +311,6 @@ test "whoever comes and goes, players open games in the order of a line" (
   }
 }
 
-test "the running totals go from the highest down, and ties keep their order" {
-  var room = room_of(4)
-  for at, total in [2, 5, 0, 2] { room.members[at].total = total }
-  expect room.totals() == "Running totals: Bo 5, Ann 2, Di 2, Cy 0."
-}
-
 fn texts_for(someone: Someone, messages: [Message]) -> List<Text> {
   messages.filter(message => message.to == ClientId(someone)).map(message => message.text)
 }

@@ -100,7 +100,8 @@ proof fn catching_up_keeps_secret(room: Room, twin: Room, now: MonotonicTime) {
 
 proof fn prompts_keep_secret(members: [Member], sitting: Sitting, twin: Sitting) {
   require sitting.game.is_twin_of(twin.game), sitting.names == twin.names
-  claim if prompts(members, sitting) returns sent and prompts(members, twin) returns other {
+  claim if notices.prompts(members, sitting) returns sent
+      and notices.prompts(members, twin) returns other {
     every at, reader in readers(members) {
       if narration.looks_the_same(sitting.game, twin.game, reader.seat) { sent[at] == other[at] }
     }
@@ -121,7 +122,8 @@ proof fn prompts_keep_secret(members: [Member], sitting: Sitting, twin: Sitting)
 
 proof fn views_keep_secret(members: [Member], sitting: Sitting, twin: Sitting) {
   require sitting.game.is_twin_of(twin.game), sitting.names == twin.names
-  claim if views(members, sitting) returns sent and views(members, twin) returns other {
+  claim if notices.views(members, sitting) returns sent
+      and notices.views(members, twin) returns other {
     every at, reader in readers(members) {
       if narration.looks_the_same(sitting.game, twin.game, reader.seat) { sent[at] == other[at] }
     }
