@@ -29,7 +29,7 @@ fn join(players: [Str], room: Str = "lagoon") {
     expect send(player, "join {player} {room}").contains("{player} joins.")
   }
 
-  for player in players { _ = receive(player) }
+  drain(players)
 }
 
 test "a room hears who comes and goes, and other rooms don't" with scenarios {
@@ -77,9 +77,23 @@ test "a slip of the keyboard doesn't cost a player their place" with scenarios {
   })
 }
 
-test "the help says whom the server is for" with scenarios {
+test "the help explains passing, computer players, dismissal and whom the server is for"
+    with scenarios {
   with_server(() => {
-    expect send("Ann", "help").contains("This server is for people who trust each other.")
+    help = send("Ann", "help")
+    for words in [
+      "You may pass instead",
+      "\n  pass  ",
+      "bot NAME LEVEL",
+      "An easy one",
+      "A sharp one",
+      "dismiss NAME",
+      "anyone in a room may dismiss",
+      "for keeping quiet",
+      "This server is for people who trust each other.",
+    ] {
+      expect help.contains(words)
+    }
   })
 }
 
@@ -152,7 +166,7 @@ fn finish_game(players: [Text], colors: [Text]) -> Text {
     }
   }
 
-  for player in players { _ = receive(player) }
+  drain(players)
   transcript
 }
 
@@ -479,15 +493,6 @@ test "a computer player is dismissed between games, and may come back to its tot
   })
 }
 
-test "the help explains computer players" with scenarios {
-  with_server(() => {
-    help = send("Ann", "help")
-    expect ["bot NAME LEVEL", "dismiss NAME", "An easy one", "A sharp one"].all(
-      words => help.contains(words)
-    )
-  })
-}
-
 const five_bots = "bot kai sharp\nbot lea easy\nbot max sharp\nbot ned easy\nbot oz sharp"
 const room_is_full = "That room is full. Type `join NAME ROOM` to use another.\n"
 
@@ -542,13 +547,6 @@ test "a person's time starts at their own prompt, after the computer players hav
   })
 }
 
-test "the help explains passing" with scenarios {
-  with_server(() => {
-    help = send("Ann", "help")
-    expect help.contains("You may pass instead") and help.contains("\n  pass  ")
-  })
-}
-
 // A seed with which Ann's first card says whether anyone is red, and Cy's whether anyone is green.
 fn puzzle_seed() -> u64 {
   for seed in 0..10_000 {
@@ -580,7 +578,7 @@ test "a pass is a round with a bell, and they make one step of the walkthrough" 
     open_the_puzzle()
     join(["Di"])
     news = "{bo_passes}{ann_and_bo_know}"
-    for player in trio { _ = receive(player) }
+    drain(trio)
     expect send("Bo", "PASS").starts_with(news)
     for hearer in ["Ann", "Cy", "Di"] {
       expect receive(hearer).starts_with(news)
@@ -666,7 +664,7 @@ test "a pass is refused in the same words as a card, and nobody else hears" with
 
     open_the_puzzle()
     join(["Di"])
-    for player in trio { _ = receive(player) }
+    drain(trio)
     expect send("Di", "pass") == "You'll be dealt into the next game.\n"
     expect send("Cy", "pass") == not_your_turn
     expect send("Bo", "pass 2") == "I don't understand that. Type `help` for the commands.\n"
@@ -716,7 +714,7 @@ fn let_cy_finish() {
 fn after_first_game(scenario: fn()) {
   with_bo_ahead(() => {
     let_cy_finish()
-    for player in trio { _ = receive(player) }
+    drain(trio)
     scenario()
   })
 }
@@ -825,7 +823,7 @@ test "a dismissal that's refused says why, and nobody else hears" with scenarios
     }
 
     join(["Di"])
-    for player in trio { _ = receive(player) }
+    drain(trio)
     for name in ["cy", "di"] {
       expect send("Ann", "dismiss {name}") == "Wait until the game is over.\n"
     }
@@ -846,13 +844,6 @@ test "dismissing a connection that has stopped reading frees its name at once" w
     // The end of the old connection doesn't take the new Cy with it.
     wait(4m)
     expect send("Ann", "look") == "In room lagoon: Ann, Bo, Cy.\n"
-  })
-}
-
-test "the help explains dismissing a person" with scenarios {
-  with_server(() => {
-    help = send("Ann", "help")
-    expect help.contains("anyone in a room may dismiss") and help.contains("for keeping quiet")
   })
 }
 
@@ -988,7 +979,7 @@ test "a computer player that takes a leaver's name gets their total, but not the
     with scenarios {
   with_bo_ahead(() => {
     _ = send("Bo", "quit")
-    drain(["Ann"])
+    _ = receive("Ann")
     expect send("Ann", "bot bo sharp") == "Bo joins. In room lagoon: Ann, Cy, Bo (sharp).\n"
     let_cy_finish()
     heard = receive("Ann")
@@ -1023,7 +1014,7 @@ test "an abandoned game's walkthrough can be had during the next" with scenarios
 
 test "a bad number, color or name is refused as such, even before joining" with scenarios {
   with_server(() => {
-    drain(["new"])
+    _ = receive("new")
     expect send("new", "play two") == "That needs a number.\n"
     expect send("new", "walkthrough last") == "That needs a number.\n"
     expect send("new", "name mauve") == "The colors are red, green and blue.\n"
