@@ -2,34 +2,25 @@
 import tasks
 import server/scenarios { checkpoint, close, send_sigterm, wait, write_bytes }
 import ./dice
-import ./game { Game }
 import ./marks { Arrangement, Color }
+import ./scenes/helpers {
+  drain, finish_game, five_bots, join, listed_cards, number_for, play_alone, receive, room_is_full,
+  send, start_game, too_few, totals_seen_by, trio,
+}
+import ./scenes/puzzle {
+  after_first_game, ann_and_bo_know, bo_passes, first_totals, let_cy_finish, open_the_puzzle,
+  puzzle_seed, silence, someone_is_red, with_ann_and_bo_called, with_bo_ahead,
+}
 
-fn with_server(scenario: fn()) { with_settings([], scenario) }
+pub fn with_server(scenario: fn()) { with_settings([], scenario) }
 
-fn with_settings(settings: List<Str>, scenario: fn()) {
+pub fn with_settings(settings: List<Str>, scenario: fn()) {
   scenarios.run(main, settings: ["--listen", "127.0.0.1:8090"] + settings, scenario)
 }
 
 // Every game has these marks, and its cards come from this seed.
-fn with_marks(truth: Arrangement, seed: u64, scenario: fn()) {
+pub fn with_marks(truth: Arrangement, seed: u64, scenario: fn()) {
   with Random = dice.loaded(truth, seed) { with_server(scenario) }
-}
-
-// Sends a line on the named connection, which stays open, and returns what has arrived on it.
-fn send(connection: Str, line: Str) -> Text {
-  write_bytes(connection, "{line}\n", 1s).bytes().utf8_lossy()
-}
-
-fn receive(connection: Str) -> Text { write_bytes(connection, "", 200ms).bytes().utf8_lossy() }
-
-// Joins each player on a connection of the same name, and reads what they've been sent.
-fn join(players: [Str], room: Str = "lagoon") {
-  for player in players {
-    expect send(player, "join {player} {room}").contains("{player} joins.")
-  }
-
-  drain(players)
 }
 
 test "a room hears who comes and goes, and other rooms don't" with scenarios {
@@ -142,34 +133,6 @@ test "a shutdown says goodbye, and doesn't wait for idle players" with scenarios
   })
 }
 
-const trio: List<Text> = ["Ann", "Bo", "Cy"]
-
-// Starts a game, and returns each player's color, as the next player sees it.
-fn start_game(players: [Text]) -> List<Text> {
-  opening =
-    List.filled_by(players.size, at => send(players[at], if at == 0 { "start" } else { "" }))
-  List.filled_by(players.size, at => {
-    expect not opening[at].contains("{players[at]} is ")
-    seen = opening[(at + 1) % players.size]
-    color = ["red", "green", "blue"].first_where(color => seen.contains("{players[at]} is {color}"))
-    color else panic("no color in {seen}")
-  })
-}
-
-// Has everyone play their first card and name their true color. Returns what the first player read.
-fn finish_game(players: [Text], colors: [Text]) -> Text {
-  var transcript = ""
-  while not transcript.contains("Game over.") {
-    for at, player in players {
-      reply = send(player, "play 1\nname {colors[at]}")
-      if at == 0 { transcript.add(reply) }
-    }
-  }
-
-  drain(players)
-  transcript
-}
-
 test "a game is played to its end, and the next player opens the next one" with scenarios {
   with_server(() => {
     join(trio)
@@ -207,17 +170,6 @@ test "any arrangement may be drawn" with scenarios {
   })
 }
 
-// The sides of each card in the hand that this text shows.
-fn listed_cards(text: Str) -> List<List<Text>> {
-  var cards = List<List<Text>>()
-  for line in text.lines() {
-    if line.strip_prefix("  {cards.size + 1}. ") is some(side) { cards.push([side]) }
-    if line.strip_prefix("     or: ") is some(side) { cards[cards.size - 1].push(side) }
-  }
-
-  cards
-}
-
 test "`play N` reads out the card that its player was shown as number N" with scenarios {
   with_server(() => {
     join(trio)
@@ -233,8 +185,6 @@ test "`play N` reads out the card that its player was shown as number N" with sc
     }
   })
 }
-
-const too_few = "A game needs at least 3 players. Type `bot NAME easy` to add a computer player.\n"
 
 test "a game needs a room and three players, and a latecomer sees no marks" with scenarios {
   with_server(() => {
@@ -405,25 +355,6 @@ test "Ann's color changes nothing that she or a watcher is sent, until it change
   }
 }
 
-// Starts a game in which Ann is the only person, and answers just her own prompts. Returns all that
-// she read.
-fn play_alone() -> Text {
-  var transcript = send("Ann", "start")
-  while not transcript.contains("Game over.") {
-    is_her_turn = transcript.ends_with("Type `play NUMBER`, or `pass`.\n")
-    expect is_her_turn or transcript.lines().last()?.starts_with("Type `name COLOR`") == true
-    transcript.add(send("Ann", if is_her_turn { "play 1" } else { "name red" }))
-  }
-
-  transcript
-}
-
-// The number after this name, in the line that begins with this heading.
-fn number_for(name: Str, heading: Str, transcript: Str) -> Int {
-  line = transcript.lines().last_where(line => line.starts_with(heading)) else panic("no {heading}")
-  line.cut_text("{name} ").1?.split_in(ascii_set(",.")).first()?.to_int() else panic("no {name}")
-}
-
 test "one person plays whole games with two computer players" with scenarios {
   with_server(() => {
     join(["Ann"])
@@ -493,9 +424,6 @@ test "a computer player is dismissed between games, and may come back to its tot
   })
 }
 
-const five_bots = "bot kai sharp\nbot lea easy\nbot max sharp\nbot ned easy\nbot oz sharp"
-const room_is_full = "That room is full. Type `join NAME ROOM` to use another.\n"
-
 test "the last computer player makes way for a person, but only between games" with scenarios {
   with_server(() => {
     join(["Ann"])
@@ -546,31 +474,6 @@ test "a person's time starts at their own prompt, after the computer players hav
     expect receive("Ann").starts_with("Time's up")
   })
 }
-
-// A seed with which Ann's first card says whether anyone is red, and Cy's whether anyone is green.
-fn puzzle_seed() -> u64 {
-  for seed in 0..10_000 {
-    dealt = Game([:red, :red, :red], 0, u64(seed))
-    if dealt.hand_shown_to(0)[0][0].card == :at_least(1, :red)
-        and dealt.hand_shown_to(2)[0][0].card == :at_least(1, :green) {
-      return u64(seed)
-    }
-  }
-
-  panic("those cards are never dealt")
-}
-
-const silence = "The bell rings. Silence. Still in the dark: Ann, Bo and Cy.\n"
-const someone_is_red = "\nRound 1. Ann says: \"At least one of us is red.\"\n"
-
-// Ann starts a game and says that someone is red. The bell is silent, and it's then Bo's turn.
-fn open_the_puzzle() {
-  expect send("Ann", "start\nplay 1").contains("{someone_is_red}The bell rings. Silence.")
-  expect receive("Bo").ends_with("Type `play NUMBER`, or `pass`.\n")
-}
-
-const bo_passes = "\nRound 2. Bo passes.\n"
-const ann_and_bo_know = "The bell rings. Ann and Bo could now be certain. Still in the dark: Cy.\n"
 
 test "a pass is a round with a bell, and they make one step of the walkthrough" with scenarios {
   with_marks([:red, :red, :green], puzzle_seed(), () => {
@@ -694,34 +597,6 @@ test "a pass starts the next turn's time, and one that's refused doesn't" with s
     expect receive("Bo")
       .starts_with("Time's up, so the first card is played.\n\nRound 4. Ann says:")
   })
-}
-
-// Ann, Bo and Cy join, and play the puzzle until Bo has scored 2 points and it's Cy's turn.
-fn with_bo_ahead(scenario: fn()) {
-  with_ann_and_bo_called(() => {
-    _ = send("Ann", "name blue")
-    expect send("Bo", "name red").contains("Bo names red, and scores 2 points!")
-    scenario()
-  })
-}
-
-const first_totals = "Running totals: Bo 2, Cy 1, Ann 0."
-
-fn let_cy_finish() {
-  expect send("Cy", "play 1\nname green").lines().has(first_totals)
-}
-
-fn after_first_game(scenario: fn()) {
-  with_bo_ahead(() => {
-    let_cy_finish()
-    drain(trio)
-    scenario()
-  })
-}
-
-fn totals_seen_by(connection: Str) -> Text {
-  send(connection, "look").lines().last_where(line => line.starts_with("Running totals: "))
-    else panic("no totals")
 }
 
 test "a player who comes back goes on from their total" with scenarios {
@@ -929,21 +804,6 @@ test "the prompt stops offering a pass that would be refused, until a card is pl
     _ = send("Ann", "play 1")
     expect receive("Bo").ends_with(may_pass)
   })
-}
-
-// Ann, Bo and Cy are red, red and green, and play the puzzle until Ann and Bo are called.
-fn with_ann_and_bo_called(scenario: fn()) {
-  with_marks([:red, :red, :green], puzzle_seed(), () => {
-    join(trio)
-    open_the_puzzle()
-    _ = send("Bo", "pass")
-    scenario()
-  })
-}
-
-// Reads and drops whatever has arrived on these connections.
-fn drain(connections: [Str]) {
-  for connection in connections { _ = receive(connection) }
 }
 
 test "`look` shows each player their view once, and only the cards and prompt that are theirs"
