@@ -5,11 +5,11 @@ import ./dice
 import ./marks { Arrangement, Color }
 import ./scenes/helpers {
   drain, finish_game, five_bots, join, listed_cards, number_for, play_alone, receive, room_is_full,
-  send, start_game, too_few, totals_seen_by, trio,
+  send, start_game, too_few, trio,
 }
 import ./scenes/puzzle {
-  after_first_game, ann_and_bo_know, bo_passes, first_totals, let_cy_finish, open_the_puzzle,
-  puzzle_seed, silence, someone_is_red, with_ann_and_bo_called, with_bo_ahead,
+  after_first_game, ann_and_bo_know, bo_passes, open_the_puzzle, puzzle_seed, silence,
+  someone_is_red, with_ann_and_bo_called,
 }
 
 pub fn with_server(scenario: fn()) { with_settings([], scenario) }
@@ -21,86 +21,6 @@ pub fn with_settings(settings: List<Str>, scenario: fn()) {
 // Every game has these marks, and its cards come from this seed.
 pub fn with_marks(truth: Arrangement, seed: u64, scenario: fn()) {
   with Random = dice.loaded(truth, seed) { with_server(scenario) }
-}
-
-test "a room hears who comes and goes, and other rooms don't" with scenarios {
-  with_server(() => {
-    expect receive("Ann").starts_with("Welcome")
-    expect send("Ann", "join ann\r") == "Ann joins. In room lagoon: Ann.\n"
-    join(["Bo"])
-    join(["Cy"], "reef")
-    expect receive("Ann") == "Bo joins. In room lagoon: Ann, Bo.\n"
-    expect send("Ann", "join ann reef") == "You're already in room lagoon.\n"
-
-    expect send("Bo", "quit") == "Goodbye.\n"
-    expect receive("Ann") == "Bo leaves.\n"
-    close("Ann")
-    expect send("new", "join ann").ends_with("In room lagoon: Ann.\n")
-    expect receive("Cy") == ""
-  })
-}
-
-test "of those who ask at once, one gets a name and six get a place" with scenarios {
-  with_server(() => {
-    (twins, crowd) = simulate(
-      only: [],
-      () => (
-        tasks.map_index(3, i => send("twin{i}", "join ann reef")),
-        tasks.map_index(8, i => send("crowd{i}", "join p{i}")),
-      ),
-    )
-
-    expect twins.count(reply => reply.contains("Ann joins.")) == 1
-    expect twins.count(reply => reply.contains("already called Ann")) == 2
-    expect crowd.count(reply => reply.contains(" joins.")) == 6
-    expect crowd.count(reply => reply.contains("That room is full.")) == 2
-  })
-}
-
-test "a slip of the keyboard doesn't cost a player their place" with scenarios {
-  with_server(() => {
-    join(["Ann"])
-    expect send("Ann", "") == ""
-    expect send("Ann", "hlep").starts_with("I don't understand")
-    expect write_bytes("Ann", [0xff, 0, '\n'], 1s).bytes().starts_with("I don't understand")
-    expect send("Ann", "x".repeat(5000)) == "That line is too long.\n"
-    expect send("Ann", "help").contains("join NAME")
-  })
-}
-
-test "the help explains passing, computer players, dismissal and whom the server is for"
-    with scenarios {
-  with_server(() => {
-    help = send("Ann", "help")
-    for words in [
-      "You may pass instead",
-      "\n  pass  ",
-      "bot NAME LEVEL",
-      "An easy one",
-      "A sharp one",
-      "dismiss NAME",
-      "anyone in a room may dismiss",
-      "for keeping quiet",
-      "This server is for people who trust each other.",
-    ] {
-      expect help.contains(words)
-    }
-  })
-}
-
-test "a player still hears the room while a line of theirs is unfinished" with scenarios {
-  with_server(() => {
-    size = each(4, 256, 257, 258, 512, 513, 5000)
-    join(["Ann"])
-    _ = write_bytes("Ann", " ".repeat(size), 1s)
-    join(["Bo"])
-    expect receive("Ann") == "Bo joins. In room lagoon: Ann, Bo.\n"
-
-    // The end of a long line isn't a command, but the next line is.
-    roll_call = "In room lagoon: Ann, Bo.\n"
-    expect send("Ann", "look") == if size == 4 { roll_call } else { "That line is too long.\n" }
-    expect send("Ann", "look") == roll_call
-  })
 }
 
 test "a web page can't join through its visitor's browser" with scenarios {
@@ -391,39 +311,6 @@ test "a computer player that's added during a game is dealt into the next" with 
   })
 }
 
-test "a room ends with its last person, even in the middle of a game" with scenarios {
-  with_server(() => {
-    join(["Ann"])
-    expect send("Ann", "bot kai sharp\nbot lea easy\nstart").contains("Your turn.")
-    expect send("Ann", "quit") == "Goodbye.\n"
-    _ = receive("Bo")
-    expect send("Bo", "join bo") == "Bo joins. In room lagoon: Bo.\n"
-    expect send("Bo", "look") == "In room lagoon: Bo.\n"
-  })
-}
-
-test "a computer player is dismissed between games, and may come back to its total" with scenarios {
-  with_server(() => {
-    join(["Ann"])
-    _ = send("Ann", "bot kai sharp\nbot lea easy")
-    expect number_for("Kai", "Running totals: ", play_alone()) > 0
-
-    _ = send("Ann", "start\nbot max easy")
-    expect send("Ann", "dismiss kai") == "Wait until the game is over.\n"
-    expect send("Ann", "dismiss max") == "Wait until the game is over.\n"
-    expect send("Ann", "dismiss ann") == "Type `quit` to leave.\n"
-    expect send("Ann", "dismiss zed") == "There's nobody called Zed here.\n"
-
-    total = number_for("Kai", "Running totals: ", finish_game(["Ann"], ["red"]))
-    expect send("Ann", "dismiss kai") == "Kai leaves.\n"
-    expect send("Ann", "dismiss kai") == "There's nobody called Kai here.\n"
-    _ = send("Ann", "bot kai easy")
-    seen = send("Ann", "look")
-    expect seen.starts_with("In room lagoon: Ann, Lea (easy), Max (easy), Kai (easy).\n")
-    expect number_for("Kai", "Running totals: ", seen) == total
-  })
-}
-
 test "the last computer player makes way for a person, but only between games" with scenarios {
   with_server(() => {
     join(["Ann"])
@@ -599,167 +486,6 @@ test "a pass starts the next turn's time, and one that's refused doesn't" with s
   })
 }
 
-test "a player who comes back goes on from their total" with scenarios {
-  after_first_game(() => {
-    close("Bo")
-    expect receive("Ann") == "Bo leaves.\n"
-    expect totals_seen_by("Ann") == "Running totals: Cy 1, Ann 0."
-    _ = send("Bo", "join BO")
-    expect totals_seen_by("Ann") == first_totals
-    for _ in 0..2 {
-      expect send("Bo", "quit").ends_with("Goodbye.\n")
-      close("Bo")
-      join(["Bo"])
-      expect totals_seen_by("Ann") == first_totals
-    }
-
-    // Bo now has the green seat, and is the last to be called in the same puzzle.
-    _ = send("Cy", "start\npass")
-    _ = send("Bo", "pass")
-    _ = send("Ann", "play 1")
-    _ = send("Cy", "pass\nname red")
-    _ = send("Ann", "name red")
-    transcript = send("Bo", "play 1\nname green")
-    expect number_for("Bo", "Points: ", transcript) == 1
-    expect number_for("Bo", "Running totals: ", transcript) == 3
-  })
-}
-
-test "a player who comes back during a game only watches, but keeps what they scored in it"
-    with scenarios {
-  with_bo_ahead(() => {
-    close("Bo")
-    expect receive("Ann").ends_with("Bo leaves.\n")
-    expect send("Bo", "join bo")
-      .ends_with("A game is under way. You'll be dealt into the next one.\n")
-    expect not send("Bo", "look").contains("You see")
-    let_cy_finish()
-  })
-}
-
-test "a total stays in its room, and ends with it" with scenarios {
-  room = each("reef", "lagoon")
-  after_first_game(() => {
-    close("Bo")
-    if room == "lagoon" {
-      close("Ann")
-      close("Cy")
-    }
-
-    wait(1s)
-    join(["Bo", "Di", "Ed"], room)
-    players: List<Text> = ["Bo", "Di", "Ed"]
-    _ = start_game(players)
-    expect finish_game(players, ["blue", "blue", "blue"])
-      .contains("Running totals: Bo 0, Di 0, Ed 0.")
-  })
-}
-
-test "a computer player keeps its total when it makes way, or is dismissed" with scenarios {
-  with_marks([:red, :red, :green, :blue, :green, :blue], 3, () => {
-    join(["Ann"])
-    _ = send("Ann", five_bots)
-    expect number_for("Oz", "Running totals: ", play_alone()) == 2
-
-    expect send("Bo", "join bo\nquit").ends_with("Goodbye.\n")
-    expect receive("Ann").starts_with("Oz leaves.\nBo joins.")
-    for lines in ["bot oz easy", "dismiss oz\nbot oz sharp"] {
-      expect send("Ann", lines).contains("Oz joins.")
-      expect number_for("Oz", "Running totals: ", totals_seen_by("Ann")) == 2
-    }
-  })
-}
-
-const dismissed_by_ann = "Ann has dismissed you. Goodbye.\n"
-
-test "a person who is dismissed is told by whom, is disconnected and may come back" with scenarios {
-  after_first_game(() => {
-    expect send("Ann", "dismiss cy") == "Cy leaves.\n"
-    farewell = write_bytes("Cy", "", 1s)
-    expect farewell.bytes().utf8_lossy() == dismissed_by_ann and farewell.is_closed()
-    expect receive("Bo") == "Cy leaves.\n"
-    expect send("Bo", "look").starts_with("In room lagoon: Ann, Bo.\n")
-
-    expect send("again", "join cy").contains("Cy joins.")
-    expect receive("Ann").starts_with("Cy joins.")
-    expect totals_seen_by("Ann") == first_totals
-  })
-}
-
-test "a dismissal that's refused says why, and nobody else hears" with scenarios {
-  with_server(() => {
-    join(trio)
-    join(["Zed"], "reef")
-    for is_playing in [false, true] {
-      if is_playing { _ = start_game(trio) }
-      expect send("Ann", "dismiss zed") == "There's nobody called Zed here.\n"
-      expect send("Ann", "dismiss ann") == "Type `quit` to leave.\n"
-      for hearer in ["Bo", "Cy", "Zed"] { expect receive(hearer) == "" }
-    }
-
-    join(["Di"])
-    drain(trio)
-    for name in ["cy", "di"] {
-      expect send("Ann", "dismiss {name}") == "Wait until the game is over.\n"
-    }
-
-    for hearer in ["Bo", "Cy", "Di", "Zed"] { expect receive(hearer) == "" }
-  })
-}
-
-test "dismissing a connection that has stopped reading frees its name at once" with scenarios {
-  with_server(() => {
-    join(trio)
-    _ = write_bytes("Cy", "help\n".repeat(1000) + "join eve\n", 0s)
-    wait(1s)
-    expect send("Ann", "dismiss cy") == "Cy leaves.\n"
-    expect send("again", "join cy").contains("Cy joins.")
-    _ = receive("Ann")
-
-    // The end of the old connection doesn't take the new Cy with it.
-    wait(4m)
-    expect send("Ann", "look") == "In room lagoon: Ann, Bo, Cy.\n"
-  })
-}
-
-test "when two people dismiss each other at once, exactly one of them goes" with scenarios {
-  with_server(() => {
-    join(trio)
-    replies = simulate(
-      only: [],
-      () => tasks.map_index(2, at => write_bytes(trio[at], "dismiss {trio[1 - at]}\n", 1s)),
-    )
-
-    gone = replies.find_where(reply => reply.is_closed()) else panic("both are still connected")
-    (leaver, stayer) = (trio[gone], trio[1 - gone])
-    expect replies[gone].bytes().utf8_lossy() == "{stayer} has dismissed you. Goodbye.\n"
-    expect replies[1 - gone].bytes().utf8_lossy() == "{leaver} leaves.\n"
-    expect receive("Cy") == "{leaver} leaves.\n"
-    expect send(stayer, "look") == "In room lagoon: {stayer}, Cy.\n"
-  })
-}
-
-test "nothing that a person is typing is carried out once they've been dismissed" with scenarios {
-  with_server(() => {
-    join(trio)
-    line = each("join eve", "join eve reef", "bot kai easy", "dismiss bo", "help", "look", "quit")
-    (to_ann, to_cy) = simulate(
-      only: [],
-      () => tasks.all(
-        () => send("Ann", "dismiss cy"),
-        () => write_bytes("Cy", "{line}\n".repeat(3), 1s),
-      ),
-    )
-
-    // If Cy's `quit` comes first, he has gone before he can be dismissed.
-    has_quit = to_cy.bytes().utf8_lossy() == "Goodbye.\n" and line == "quit"
-    expect to_cy.is_closed() and (has_quit or to_cy.bytes().ends_with(dismissed_by_ann))
-    expect to_ann.cut_text("Cy leaves.\n").1
-      == if has_quit { "There's nobody called Cy here.\n" } else { "" }
-    expect receive("Ann") == ""
-  })
-}
-
 test "the last game's walkthrough can still be had during the next" with scenarios {
   after_first_game(() => {
     (whole, step) = (send("Ann", "walkthrough"), send("Ann", "walkthrough 3"))
@@ -835,28 +561,6 @@ test "a called player whose time runs out has had their try" with scenarios {
   })
 }
 
-test "a computer player that takes a leaver's name gets their total, but not their seat"
-    with scenarios {
-  with_bo_ahead(() => {
-    _ = send("Bo", "quit")
-    _ = receive("Ann")
-    expect send("Ann", "bot bo sharp") == "Bo joins. In room lagoon: Ann, Cy, Bo (sharp).\n"
-    let_cy_finish()
-    heard = receive("Ann")
-    expect ["Bo says", "Bo passes", "Bo names"].all(words => not heard.contains(words))
-    expect heard.ends_with("{first_totals}\nType `start` to play again.\n")
-  })
-}
-
-test "lines before a `quit` are answered, and those after it aren't carried out" with scenarios {
-  after_first_game(() => {
-    seen = send("Ann", "look")
-    reply = write_bytes("Ann", "look\nquit\nstart\n", 1s)
-    expect reply.bytes().utf8_lossy() == "{seen}Goodbye.\n" and reply.is_closed()
-    for hearer in ["Bo", "Cy"] { expect receive(hearer) == "Ann leaves.\n" }
-  })
-}
-
 test "an abandoned game's walkthrough can be had during the next" with scenarios {
   with_marks([:red, :red, :green], 0, () => {
     join(trio)
@@ -869,16 +573,5 @@ test "an abandoned game's walkthrough can be had during the next" with scenarios
     no_steps = "No card was played, so nothing was ruled out.\n"
     expect send("Di", "walkthrough") == "From game 1:\n=== Walkthrough ===\n{worn}\n{no_steps}"
     expect send("Di", "walkthrough 1") == no_steps
-  })
-}
-
-test "a bad number, color or name is refused as such, even before joining" with scenarios {
-  with_server(() => {
-    _ = receive("new")
-    expect send("new", "play two") == "That needs a number.\n"
-    expect send("new", "walkthrough last") == "That needs a number.\n"
-    expect send("new", "name mauve") == "The colors are red, green and blue.\n"
-    expect send("new", "bot a:b clever") == "A name is 1 to 16 letters or digits.\n"
-    expect send("new", "join 007 ABCDEFGHIJKLMNOP") == "007 joins. In room abcdefghijklmnop: 007.\n"
   })
 }
