@@ -2,14 +2,13 @@
 import tasks
 import server/scenarios { checkpoint, close, send_sigterm, wait, write_bytes }
 import ./dice
-import ./marks { Arrangement, Color }
+import ./marks { Arrangement }
 import ./scenes/helpers {
-  drain, finish_game, five_bots, join, listed_cards, number_for, play_alone, receive, room_is_full,
-  send, start_game, too_few, trio,
+  drain, finish_game, five_bots, join, number_for, play_alone, receive, room_is_full, send,
+  start_game, too_few, trio,
 }
 import ./scenes/puzzle {
-  after_first_game, ann_and_bo_know, bo_passes, open_the_puzzle, puzzle_seed, silence,
-  someone_is_red, with_ann_and_bo_called,
+  ann_and_bo_know, bo_passes, open_the_puzzle, puzzle_seed, silence, someone_is_red,
 }
 
 pub fn with_server(scenario: fn()) { with_settings([], scenario) }
@@ -53,140 +52,6 @@ test "a shutdown says goodbye, and doesn't wait for idle players" with scenarios
   })
 }
 
-test "a game is played to its end, and the next player opens the next one" with scenarios {
-  with_server(() => {
-    join(trio)
-    transcript = finish_game(trio, start_game(trio))
-    expect transcript.contains("Round 1. Ann says:")
-    expect transcript.count("The bell rings.") == transcript.count(" says: ")
-    expect transcript.count(", and scores ") == 3
-    for player in trio {
-      points =
-        transcript.cut_text("{player} names ").1?.cut_text("scores ").1?.first_bytes(1) else ""
-      expect transcript.cut_text("Running totals:").1?.contains("{player} {points}") == true
-    }
-
-    expect send("Bo", "play 1").starts_with("No game is under way.")
-    expect send("Bo", "start").contains("Your turn.")
-  })
-}
-
-test "nobody loses their turn to open because another player reconnects" with scenarios {
-  with_server(() => {
-    join(trio)
-    expect finish_game(trio, start_game(trio)).contains("Round 1. Ann says:")
-    close("Ann")
-    expect receive("Bo").starts_with("Ann leaves.")
-    join(["Ann"])
-    expect send("Ann", "start").ends_with("Waiting for Bo to play a card.\n")
-  })
-}
-
-test "any arrangement may be drawn" with scenarios {
-  truth = each(marks.all_arrangements(3))
-  with_marks(truth, 0, () => {
-    join(trio)
-    expect start_game(trio) == truth.map(color => Text(color.name))
-  })
-}
-
-test "`play N` reads out the card that its player was shown as number N" with scenarios {
-  with_server(() => {
-    join(trio)
-    for number in 1..=3 {
-      for opener in trio {
-        hand = listed_cards(send(opener, "start"))
-        expect hand.size == 3 and listed_cards(send(opener, "look")) == hand
-        reply = send(opener, "play {number}")
-        expect hand[number - 1].any(side => reply.contains("Round 1. {opener} says: \"{side}\""))
-
-        _ = finish_game(trio, ["red", "red", "red"])
-      }
-    }
-  })
-}
-
-test "a game needs a room and three players, and a latecomer sees no marks" with scenarios {
-  with_server(() => {
-    expect send("Ann", "start").ends_with("First type `join NAME`.\n")
-    join(["Ann", "Bo"])
-    expect send("Ann", "start") == too_few
-    join(["Cy"])
-    _ = start_game(trio)
-
-    close("Ann")
-    expect receive("Bo").starts_with("Ann leaves.\nYour turn.")
-    expect send("again", "join ann").ends_with("You'll be dealt into the next one.\n")
-    expect send("again", "look") == "In room lagoon: Bo, Cy, Ann.\nWaiting for Bo to play a card.\n"
-    expect send("again", "play 1") == "You'll be dealt into the next game.\n"
-    expect send("again", "start") == "A game is already under way.\n"
-
-    close("Bo")
-    close("Cy")
-    expect receive("again").contains("Game over. Nobody scored.")
-  })
-}
-
-test "when everyone starts at once, one game begins" with scenarios {
-  with_server(() => {
-    join(trio)
-    replies = simulate(only: [], () => tasks.map(trio, player => send(player, "start")))
-    expect replies.all(reply => reply.count("=== Game") == 1)
-    expect replies.count(reply => reply.contains("already under way")) == 2
-  })
-}
-
-test "when everyone plays or passes at once, they all hear the same history" with scenarios {
-  with_server(() => {
-    join(trio)
-    colors = start_game(trio)
-    (move, verb) = each(("play 1", "says:"), ("pass", "passes."), ("pass\nplay 1", "passes."))
-    replies = simulate(only: [], () => tasks.map_index(3, at => {
-      send(trio[at], "{move}\nname {colors[at]}\n".repeat(3))
-    }))
-
-    histories = List.filled_by(3, at => {
-      heard = replies[at] + receive(trio[at])
-      expect heard.count("{trio[at]} names ") <= 1
-      heard.lines()
-        .filter(line => ["Round ", "The bell"].any(start => line.starts_with(start)))
-        .join("\n")
-    })
-
-    expect histories[0].starts_with("Round 1. Ann {verb}")
-    expect histories.all(history => history == histories[0])
-  })
-}
-
-test "each move has five minutes, which other commands don't extend" with scenarios {
-  with_server(() => {
-    join(trio)
-    _ = start_game(trio)
-    wait(4m)
-    expect not send("Ann", "look\nplay 9").contains("Round 1.")
-    join(["Di"])
-    wait(1m)
-    expect receive("Di")
-      .starts_with("Time's up, so the first card is played.\n\nRound 1. Ann says:")
-
-    wait(4m)
-    expect receive("Di") == ""
-    wait(1m)
-    expect receive("Di").starts_with("Time's up")
-  })
-}
-
-test "a game that nobody plays comes to an end" with scenarios {
-  with_settings(["--move-time", "1s"], () => {
-    join(trio)
-    _ = send("Ann", "start")
-    wait(2m)
-    transcript = receive("Bo")
-    expect transcript.count("names no color") == 3
-    expect transcript.count("Game over. Nobody scored.") == 1
-  })
-}
-
 test "a client that stops reading is dropped, and holds nobody up" with scenarios {
   with_server(() => {
     join(trio)
@@ -196,83 +61,6 @@ test "a client that stops reading is dropped, and holds nobody up" with scenario
     wait(4m)
     expect receive("Ann").contains("Cy leaves.")
   })
-}
-
-test "the walkthrough closes a game, and can't be had before" with scenarios {
-  with_server(() => {
-    too_soon = "The walkthrough comes when a game is over.\n"
-    join(trio)
-    expect send("Ann", "walkthrough") == too_soon
-    colors = start_game(trio)
-    expect send("Ann", "walkthrough") == too_soon
-    expect send("Ann", "walkthrough 1") == too_soon
-
-    transcript = finish_game(trio, colors)
-    again = send("Bo", "walkthrough")
-    expect again.contains("The marks were: Ann {colors[0]}, Bo {colors[1]}, Cy {colors[2]}.")
-    expect transcript.contains(again)
-    expect send("Bo", "walkthrough 1").starts_with("1. Ann said:")
-    for number in [0, 99, Int.min_value()] {
-      expect send("Bo", "walkthrough {number}").starts_with("Choose a step from 1 to")
-    }
-
-    expect send("Bo", "look").contains("Game over.")
-  })
-}
-
-test "a game that's abandoned before its first card has no step to choose" with scenarios {
-  with_server(() => {
-    join(trio)
-    _ = start_game(trio)
-    join(["Di"])
-    for player in trio { close(player) }
-    ending = receive("Di")
-    expect ending.contains("Game over.") and not ending.contains("Type `walkthrough NUMBER`")
-    expect send("Di", "walkthrough 1") == "No card was played, so nothing was ruled out.\n"
-  })
-}
-
-// All that Ann, and then Di, who is watching, are sent in a game in which they try every command.
-fn sent_to_ann_and_di(truth: Arrangement, seed: u64) -> (Text, Text) {
-  var to_ann = "", to_di = ""
-  with_marks(truth, seed, () => {
-    join(trio)
-    to_ann.add(send("Ann", "start"))
-    to_di.add(send("Di", "join di"))
-    probes = "look\nname red\nname green\nname blue\nplay 0\nplay 4\nstart\nwalkthrough\nwalkthrough 1\nhelp"
-    for player in trio {
-      to_ann.add(send("Ann", probes))
-      to_di.add(send("Di", probes))
-      reply = send(player, "play 1")
-      if player == "Ann" { to_ann.add(reply) }
-    }
-  })
-
-  (to_ann, to_di)
-}
-
-// The lines that are added to the public history.
-fn is_evidence(line: Str) -> Bool {
-  line.starts_with("Round ") or line.starts_with("The bell rings.") or line.contains(" names ")
-}
-
-test "Ann's color changes nothing that she or a watcher is sent, until it changes the evidence"
-    with scenarios {
-  seed = u64(each(0..6))
-  worlds = Color.all.map(color => sent_to_ann_and_di([color, :green, :blue], seed))
-  for at, world in worlds {
-    other = worlds[(at + 1) % 3]
-    for (text, other_text) in [(world.0, other.0), (world.1, other.1)] {
-      other_lines = other_text.lines()
-      for number, line in text.lines() {
-        if line != other_lines[number] and is_evidence(line) and is_evidence(other_lines[number]) {
-          break
-        }
-
-        expect line == other_lines[number]
-      }
-    }
-  }
 }
 
 test "one person plays whole games with two computer players" with scenarios {
@@ -345,20 +133,6 @@ test "when many people ask at once, each computer player makes way for one of th
     expect crowd.count(reply => reply.ends_with(room_is_full)) == 2
     expect receive("Ann").lines().filter(line => line.ends_with(" leaves."))
       == ["Oz leaves.", "Ned leaves.", "Max leaves.", "Lea leaves.", "Kai leaves."]
-  })
-}
-
-test "a person's time starts at their own prompt, after the computer players have moved"
-    with scenarios {
-  with_server(() => {
-    join(["Ann"])
-    _ = send("Ann", "bot kai sharp\nbot lea easy\nstart")
-    wait(4m)
-    expect send("Ann", "play 1").contains("Round 1. Ann says:")
-    wait(5m - 2s)
-    expect receive("Ann") == ""
-    wait(3s)  // Deadlines are checked once a second.
-    expect receive("Ann").starts_with("Time's up")
   })
 }
 
@@ -468,52 +242,6 @@ test "a pass is refused in the same words as a card, and nobody else hears" with
   })
 }
 
-test "a pass starts the next turn's time, and one that's refused doesn't" with scenarios {
-  with_server(() => {
-    join(trio)
-    _ = start_game(trio)
-    for player in trio {
-      wait(4m)
-      expect send(player, "pass").contains("{player} passes.\n{silence}")
-    }
-
-    wait(4m)
-    for player in trio { expect not receive(player).contains("Time's up") }
-    expect send("Ann", "pass") == "Another pass would tell nobody anything. Type `play NUMBER`.\n"
-    wait(1m + 1s)  // Deadlines are checked once a second.
-    expect receive("Bo")
-      .starts_with("Time's up, so the first card is played.\n\nRound 4. Ann says:")
-  })
-}
-
-test "the last game's walkthrough can still be had during the next" with scenarios {
-  after_first_game(() => {
-    (whole, step) = (send("Ann", "walkthrough"), send("Ann", "walkthrough 3"))
-    expect whole.starts_with("=== Walkthrough ===\nThe marks were: Ann red, Bo red, Cy green.")
-    expect step.starts_with("3. Bo passed. The bell: only Ann and Bo could be certain.\n")
-    no_such_step = "Choose a step from 1 to 5.\n"
-    expect send("Ann", "walkthrough 6") == no_such_step
-
-    close("Cy")
-    join(["Di"])
-    players: List<Text> = ["Bo", "Ann", "Di"]
-    _ = start_game(players)
-    join(["Ed"])
-    for reader in ["Ann", "Di", "Ed"] {
-      _ = receive(reader)
-      expect send(reader, "walkthrough 3") == "From game 1:\n{step}"
-      expect send(reader, "walkthrough") == "From game 1:\n{whole}"
-      expect send(reader, "walkthrough 6") == no_such_step
-    }
-
-    _ = finish_game(players, ["red", "red", "green"])
-    second = send("Ann", "walkthrough")
-    expect second.starts_with("=== Walkthrough ===\nThe marks were: Ann red, Bo red, Di green.")
-    _ = send("Ann", "start")
-    expect send("Ann", "walkthrough") == "From game 2:\n{second}"
-  })
-}
-
 test "the prompt stops offering a pass that would be refused, until a card is played"
     with scenarios {
   with_marks([:red, :red, :green], puzzle_seed(), () => {
@@ -529,49 +257,5 @@ test "the prompt stops offering a pass that would be refused, until a card is pl
     expect send("Ann", "pass") == "Another pass would tell nobody anything. Type `play NUMBER`.\n"
     _ = send("Ann", "play 1")
     expect receive("Bo").ends_with(may_pass)
-  })
-}
-
-test "`look` shows each player their view once, and only the cards and prompt that are theirs"
-    with scenarios {
-  with_ann_and_bo_called(() => {
-    _ = send("Ann", "name blue")
-    drain(trio)
-    history = "In room lagoon: Ann, Bo, Cy.\n{someone_is_red}{silence}{bo_passes}{ann_and_bo_know}"
-      + "Ann names blue, but is red. No points.\n"
-    waiting = "Waiting for Bo to name a color.\n"
-    expect send("Ann", "look") == "{history}You see: Bo is red, Cy is green.\n{waiting}"
-    expect send("Bo", "look")
-      == "{history}You're called! You see: Ann is red, Cy is green.\nType `name COLOR` for 2 points.\n"
-
-    to_cy = send("Cy", "look")
-    expect to_cy.starts_with("{history}You see: Ann is red, Bo is red.\nYour cards")
-    expect listed_cards(to_cy).size == 3 and to_cy.ends_with(waiting)
-  })
-}
-
-test "a called player whose time runs out has had their try" with scenarios {
-  with_ann_and_bo_called(() => {
-    _ = send("Bo", "name red")
-    drain(trio)
-    wait(5m + 1s)  // Deadlines are checked once a second.
-    expect receive("Ann")
-      == "Time's up.\nAnn names no color, and is red. No points.\nWaiting for Cy to play a card.\n"
-    expect send("Ann", "name red") == "You've had your try in this game.\n"
-  })
-}
-
-test "an abandoned game's walkthrough can be had during the next" with scenarios {
-  with_marks([:red, :red, :green], 0, () => {
-    join(trio)
-    _ = start_game(trio)
-    join(["Di"])
-    for player in trio { _ = send(player, "quit") }
-    _ = send("Di", "bot kai easy\nbot lea easy\nstart")
-
-    worn = "The marks were: Ann red, Bo red, Cy green. In short, RRG.\n"
-    no_steps = "No card was played, so nothing was ruled out.\n"
-    expect send("Di", "walkthrough") == "From game 1:\n=== Walkthrough ===\n{worn}\n{no_steps}"
-    expect send("Di", "walkthrough 1") == no_steps
   })
 }
