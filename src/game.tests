@@ -1,3 +1,5 @@
+import ./samples { SmallTruth, Truth }
+
 fn Game.play_card(edit self, seat: Seat, card: Card) {
   @hands[seat] = [card]
   @play(seat, 1)
@@ -102,7 +104,6 @@ test "the last player in the dark can't hold the game up by passing" {
   expect game.rounds == 6
 }
 
-type Truth = List<Color> where 3 <= it.size <= 6
 type Move = play(Seat, u8) | pass(Seat) | name(Seat, Color) | leave(Seat) | time_out
 type Moves = List<Move> where it.size <= 30
 
@@ -217,7 +218,8 @@ fn supposed_games(truth: Truth, seed: u64, moves: [Move], seat: Seat) -> List<Ga
   games.filter(game => game.events == games[Int(truth[seat])].events)
 }
 
-// The ticket's rule for a sharp player, done by really playing each card in each of those games.
+// A sharp player's card is the one that calls it for the most points over all of those games, and
+// then the one that calls the fewest rivals. This finds it by really playing each card in each.
 fn model_choice(games: [Game], seat: Seat) -> Int {
   var best = 0, best_worth = -1, best_rivals = 0
   for number in 1..=games[0].hands[seat].size {
@@ -237,8 +239,6 @@ fn model_choice(games: [Game], seat: Seat) -> Int {
 
   best
 }
-
-type SmallTruth = List<Color> where 3 <= it.size <= 5
 
 test "a sharp player's card is the one that a plain model picks, even after a rival has left" (
   truth: SmallTruth,

@@ -1,3 +1,5 @@
+import ./samples { SmallTruth }
+
 // Nothing is learned from reading this out a second time, so only the silences are evidence.
 const someone_is_red = Card.at_least(1, :red)
 
@@ -38,11 +40,10 @@ fn model_certain(worlds: [Arrangement], world: Arrangement) -> List<Bool> {
   })
 }
 
-type Truth = List<Color> where 3 <= it.size <= 5
 type Picks = List<u8> where it.size <= 10
 
 // The model is never shown a mark, so this also finds that showing a certain player's helps nobody.
-test "bells agree with a plain model" (truth: Truth, picks: Picks) {
+test "bells agree with a plain model" (truth: SmallTruth, picks: Picks) {
   deck = cards.deck(truth.size)
   var island = Island(truth), worlds = marks.all_arrangements(truth.size)
   for pick in picks {

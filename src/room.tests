@@ -1,6 +1,7 @@
 import ./computer { Level }
 import ./dice
 import ./marks { Color }
+import ./samples { Passes, Truth }
 
 const move_time = 1m
 const people: List<Name> = ["Ann", "Bo", "Cy", "Di", "Ed", "Flo", "Gus"]
@@ -19,7 +20,6 @@ type Move =
   | time_out
 
 type Moves = List<Move> where it.size <= 12
-type Truth = List<Color> where min_players <= it.size <= max_players
 
 fn room_of(players: Int) -> Room { room_with(List.filled(players, none)) }
 
@@ -408,8 +408,8 @@ test "a room remembers the last 100 absent names that have points" {
   expect room.total_of("Bo") == total
 }
 
-// The ticket's rule for totals, kept from nothing but what the room is heard to say. `absent` has
-// the names that have points, in the order that they left.
+// What each name's total should be, kept from nothing but what the room is heard to say. `absent`
+// has the names that have points, in the order that they left.
 type Ledger { points: Map<Text, Int> = Map(), absent: List<Text> = [] }
 
 fn Ledger.hear(edit self, lines: [Text]) {
@@ -533,9 +533,6 @@ test "whatever happens, everyone gets the walkthrough of the last game that they
     }
   }
 }
-
-// For each turn, whether its player tries to pass.
-type Passes = List<Bool> where it.size <= 12
 
 test "a prompt, or a look, offers a pass exactly when it would be accepted" (
   seating: [Level?; 5],

@@ -1,7 +1,6 @@
-const names: List<Text> = ["Ann", "Bo", "Cy", "Di", "Ed", "Flo"]
+import ./samples { Passes, Truth }
 
-// For each of the first rounds, whether its player passes if they may.
-type Passes = List<Bool> where it.size <= 12
+const names: List<Text> = ["Ann", "Bo", "Cy", "Di", "Ed", "Flo"]
 
 fn finished_game(truth: Arrangement, seed: u64, passes: Passes = []) -> Game {
   var game = Game(truth, 0, seed)
@@ -38,8 +37,6 @@ test "a silence is explained by who would have known" {
     `   > Ann now knows: "I'm red."`,
   ]
 }
-
-type Truth = List<Color> where 3 <= it.size <= 6
 
 test "the steps list each false arrangement once, and lead each player to their color" (
   truth: Truth,
