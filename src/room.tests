@@ -10,16 +10,30 @@ const people: List<Name> = ["Ann", "Bo", "Cy", "Di", "Ed", "Flo", "Gus"]
 type Someone = Int where 0 <= it <= max_players
 type CardNumber = Int where 1 <= it <= 3
 
-// `take_turn` and `pass_turn` are made by whomever the game is waiting for, so that games get
-// somewhere.
+// Something that happens in a room. `act` may be any command, but is seldom one that's accepted, so
+// the cases after it are there to make things happen.
 type Move =
-  | take_turn(CardNumber, Color)
-  | pass_turn
-  | act(Someone, Action)
   | come_or_go(Someone)
   | time_out
+  | act(Someone, Action)
+  // These are made by whomever the game is waiting for. `finish` takes all the turns that are left.
+  | take_turn(CardNumber, Color)
+  | pass_turn
+  | finish
+  // These are typed by the person who has been there longest.
+  | start
+  | bot(Someone)
+  | dismiss(Someone)
 
-type Moves = List<Move> where it.size <= 12
+type Moves = List<Move> where it.size <= 36
+
+// Leaves out the moves that skip the rest of a game, for a test that looks at each turn.
+fn turn_by_turn(moves: [Move]) -> List<Move> { moves.filter(move => move is not :finish) }
+
+// Leaves out the moves that could remove Ann, for a test that goes by what she hears.
+fn keeping_ann(moves: [Move]) -> List<Move> {
+  moves.filter(move => move is not :come_or_go(0) | :act(_, :dismiss("Ann")))
+}
 
 fn room_of(players: Int) -> Room { room_with(List.filled(players, none)) }
 
@@ -66,9 +80,22 @@ fn Room.make(edit self, move: Move) -> List<Message> {
       }
     }
     :time_out => @time_out_if_overdue(now + move_time)
+    :finish => {
+      var sent = List<Message>()
+      while @is_playing() { sent.append(@make(:take_turn(1, :red))) }
+      return sent
+    }
+    :start => return @act_as_host(:start)
+    :bot(someone) => return @act_as_host(:bot(people[someone], :easy))
+    :dismiss(someone) => return @act_as_host(:dismiss(people[someone]))
   }
 
   @take_messages(now)
+}
+
+fn Room.act_as_host(edit self, action: Action) -> List<Message> {
+  host = readers(@members).first()?.client else return []
+  @make(:act(Int(host), action))
 }
 
 fn Room.has(self, someone: Someone) -> Bool {
@@ -82,7 +109,7 @@ fn Room.latest(self) -> read Sitting {
 }
 
 fn Room.start_with(edit self, truth: Arrangement, seed: u64) -> List<Message> {
-  with Random = dice.loaded(truth, seed) { @make(:act(Int(readers(@members)[0].client), :start)) }
+  with Random = dice.loaded(truth, seed) { @make(:start) }
 }
 
 const every_action: List<Action> = [
@@ -194,7 +221,7 @@ fn expect_secrecy(
   if levels[opener] is not none and not room.is_heard_like(twin, other_truth) { return }
   expect room.unless_seeing(seat, opening) == twin.unless_seeing(seat, twin_opening)
 
-  for move in [:come_or_go(max_players)] + moves {
+  for move in [:come_or_go(max_players)] + turn_by_turn(moves) {
     sent = room.make(move)
     twin_sent = twin.make(move)
     if not room.is_heard_like(twin, other_truth) { return }
@@ -230,7 +257,7 @@ test "whoever comes and goes, all hear each event once, and a total is what its 
   seed: u64,
   moves: Moves,
 ) {
-  var room = room_of(truth.size), totals = List.filled(people.size, 0)
+  var room = room_of(truth.size), ledger = Ledger {}
   _ = room.start_with(truth, seed)
 
   // These turns try each color, and go on into further games.
@@ -248,17 +275,9 @@ test "whoever comes and goes, all hear each event once, and a total is what its 
     sitting = room.latest()
     events = sitting.game.events[if room.games_begun == games { heard } else { 0 }..]
     news = events.map(event => narration.event(event, sitting.names))
-    for member in room.members {
-      :person(client) = member.player else continue
-      expect news_for(client, sent) == news
-      for line in news {
-        if line.starts_with("{member.name} names ") and line.cut_text("scores ").1 is some(won) {
-          totals[Int(client)] += won.first_bytes(1).to_int() else panic("no points")
-        }
-      }
-
-      expect member.total == totals[Int(client)]
-    }
+    for reader in readers(room.members) { expect news_for(reader.client, sent) == news }
+    ledger.hear(news)
+    for member in room.members { expect member.total == ledger.total_of(member.name) }
   }
 }
 
@@ -281,8 +300,9 @@ test "someone who is watching is shown no marks and no cards, and is never asked
   expect news_for(ClientId(3), sent).size == room.latest().game.events.size
 }
 
-type Happening = game | come_or_go(Someone)
-type Evening = List<Happening> where it.size <= 16
+// Who comes or goes before each of an evening's games.
+type Traffic = List<Someone> where it.size <= 16
+type Evening = List<Traffic> where it.size <= 16
 
 // The opener goes to the back of the line, and so does a newcomer.
 test "whoever comes and goes, players open games in the order of a line" (
@@ -290,24 +310,19 @@ test "whoever comes and goes, players open games in the order of a line" (
   evening: Evening,
 ) {
   var room = room_of(players), line = copy people[..players]
-  for happening in evening {
-    match happening {
-      :come_or_go(someone) => {
-        _ = room.make(:come_or_go(someone))
-        line.retain(name => name != people[someone])
-        if room.has(someone) { line.push(people[someone]) }
-      }
-      :game => if line.size >= min_players {
-        with Random = dice.loaded([:red, :green, :blue], 0) {
-          _ = room.make(:act(Int(readers(room.members)[0].client), :start))
-        }
-
-        opener = line.remove(0)
-        expect room.make(:time_out).any(message => message.text.contains("Round 1. {opener} says"))
-        line.push(opener)
-        while room.is_playing() { _ = room.make(:time_out) }
-      }
+  for traffic in evening {
+    for someone in traffic {
+      _ = room.make(:come_or_go(someone))
+      line.retain(name => name != people[someone])
+      if room.has(someone) { line.push(people[someone]) }
     }
+
+    if line.size < min_players { continue }
+    _ = room.start_with([:red, :green, :blue], 0)
+    opener = line.remove(0)
+    expect room.make(:time_out).any(message => message.text.contains("Round 1. {opener} says"))
+    line.push(opener)
+    while room.is_playing() { _ = room.make(:time_out) }
   }
 }
 
@@ -367,7 +382,7 @@ test "whoever acts, leaves or runs out of time, a game only waits for people" (
 ) {
   var room = room_with([none] + seating[..truth.size - 1])
   var sent = room.start_with(truth, seed)
-  for move in moves + [:take_turn(1, :red), :time_out] {
+  for move in turn_by_turn(moves) + [:take_turn(1, :red), :time_out] {
     for message in sent {
       line = message.text.lines().last_where(line => line.starts_with("Waiting for ")) else continue
       for seat, name in room.latest().names {
@@ -433,17 +448,15 @@ fn Ledger.see_off(edit self, name: Str) {
   if @absent.size > 100 { _ = @points.swap_remove(@absent.remove(0)) }
 }
 
-// Ann stays all evening, and the other names are used by people and computer players alike.
-type Guest = Someone where it > 0
-type Shuffle = come_or_go(Guest) | bot(Guest) | dismiss(Guest) | turn(Color) | finish | start
-type Shuffles = List<Shuffle> where it.size <= 24
+fn Ledger.total_of(self, name: Str) -> Int { @points.get(name) else 0 }
+
 type Crowd = Int where 92 <= it <= 100
 
 test "whoever uses a name, and however they leave, its total is all that was scored under it" (
   truth: Truth,
   seed: u64,
   crowd: Crowd?,
-  shuffles: Shuffles,
+  moves: Moves,
 ) {
   // The guests have won points before. With a crowd after them, they're close to being forgotten.
   var room = room_of(1), ledger = Ledger {}
@@ -453,28 +466,11 @@ test "whoever uses a name, and however they leave, its total is all that was sco
     ledger.see_off(name)
   }
 
-  opening: List<Shuffle> = [:come_or_go(6), :come_or_go(5), :bot(4), :start]
+  opening: List<Move> = [:come_or_go(6), :come_or_go(5), :bot(4), :start]
   with Random = dice.loaded(truth, seed) {
-    for shuffle in opening + shuffles {
-      ledger.hear(texts_for(0, room.make_shuffle(shuffle)))
-      for member in room.members {
-        expect member.total == (ledger.points.get(member.name) else 0)
-      }
-    }
-  }
-}
-
-fn Room.make_shuffle(edit self, shuffle: Shuffle) -> List<Message> {
-  match shuffle {
-    :come_or_go(guest) => @make(:come_or_go(guest))
-    :bot(guest) => @make(:act(0, :bot(people[guest], :easy)))
-    :dismiss(guest) => @make(:act(0, :dismiss(people[guest])))
-    :turn(color) => @make(:take_turn(1, color))
-    :start => @make(:act(0, :start))
-    :finish => {
-      var sent = List<Message>()
-      while @is_playing() { sent.append(@make(:take_turn(1, :red))) }
-      sent
+    for move in opening + keeping_ann(moves) {
+      ledger.hear(texts_for(0, room.make(move)))
+      for member in room.members { expect member.total == ledger.total_of(member.name) }
     }
   }
 }
@@ -505,13 +501,13 @@ fn Room.walkthroughs_for(edit self, client: ClientId) -> List<Text> {
 test "whatever happens, everyone gets the walkthrough of the last game that they heard end" (
   truth: Truth,
   seed: u64,
-  shuffles: Shuffles,
+  moves: Moves,
 ) {
   var room = room_of(3), games_over = 0
   var expected: List<Text> = List.filled(5, "The walkthrough comes when a game is over.")
   with Random = dice.loaded(truth, seed) {
-    for shuffle in [Shuffle.start] + shuffles + [:finish, :start] {
-      heard = texts_for(0, room.make_shuffle(shuffle))
+    for move in [Move.start] + keeping_ann(moves) + [:finish, :start] {
+      heard = texts_for(0, room.make(move))
       if heard.any(text => text.starts_with("\n=== Game ")) {
         expected = expected.map(text => {
           is_refusal = ["The walkthrough comes", "Choose a step", "No card was played"].any(
@@ -549,7 +545,7 @@ test "a prompt, or a look, offers a pass exactly when it would be accepted" (
     :take_turn(1, :red)
   })
 
-  for move in turns + moves + turns {
+  for move in turns + turn_by_turn(moves) + turns {
     for message in sent {
       if ["Your turn.", "You're called!", "Waiting for", "\nGame over."].any(
         words => message.text.starts_with(words)
