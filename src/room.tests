@@ -1,3 +1,4 @@
+// How a room runs its games. Its helpers also serve room/admission.tests and secrecy/room.tests.
 import ./computer { Level }
 import ./dice
 import ./marks { Color }
@@ -112,132 +113,8 @@ fn Room.start_with(edit self, truth: Arrangement, seed: u64) -> List<Message> {
   with Random = dice.loaded(truth, seed) { @make(:start) }
 }
 
-const every_action: List<Action> = [
-  :look,
-  :start,
-  :walkthrough(none),
-  :walkthrough(1),
-  :name(:red),
-  :name(:green),
-  :name(:blue),
-  :play(0),
-  :play(1),
-  :play(2),
-  :play(3),
-  :play(4),
-  :pass,
-  :bot("Kai", :sharp),
-  :dismiss("Bo"),
-]
-
-// Is this room's game still going, with these marks among those that fit all that's been heard?
-fn Room.might_be(self, truth: Arrangement) -> Bool {
-  @is_playing() and @latest().game.island.knowledge.possible.has(truth)
-}
-
-// Do the twin's marks still fit, and has each sharp player played the same card in both rooms?
-fn Room.is_heard_like(self, twin: Room, twin_truth: Arrangement) -> Bool {
-  if not @might_be(twin_truth) { return false }
-  for at, event in @latest().game.events {
-    if event is :said(_, speaker, statement)
-        and @latest().levels[speaker] == :sharp
-        and twin.latest().game.events.get(at) is some(:said(_, _, other))
-        and statement.card != other.card {
-      return false
-    }
-  }
-
-  true
-}
-
-// Leaves out what's sent to those who can see the mark at this seat.
-fn Room.unless_seeing(self, seat: Seat, messages: [Message]) -> List<Message> {
-  messages.filter(
-    message => not readers(@members)
-      .any(reader => reader.client == message.to and reader.seat is some(own) and own != seat)
-  )
-}
-
-// Plays in two rooms that differ only in one mark. Neither its wearer nor someone who's watching
-// may be able to tell them apart, for as long as both fit what everyone has heard.
-test "nothing that a player or a watcher is sent gives a mark away" (
-  truth: Truth,
-  seed: u64,
-  any_seat: Seat,
-  is_next_color: Bool,
-  is_second_game: Bool,
-  moves: Moves,
-) {
-  expect_secrecy(
-    List.filled(truth.size, none),
-    truth,
-    seed,
-    any_seat % truth.size,
-    is_next_color,
-    is_second_game,
-    moves,
-  )
-}
-
-// Nor when the others are computer players, as long as the sharp ones are heard to play the same
-// cards.
-test "computer players give no mark away" (
-  seating: [Level?; 6],
-  truth: Truth,
-  seed: u64,
-  any_seat: Seat,
-  is_next_color: Bool,
-  is_second_game: Bool,
-  moves: Moves,
-) {
-  seat = any_seat % truth.size
-  levels = List.filled_by(truth.size, at => if at == seat { none } else { seating[at] })
-  expect_secrecy(levels, truth, seed, seat, is_next_color, is_second_game, moves)
-}
-
-fn expect_secrecy(
-  levels: [Level?],
-  truth: Arrangement,
-  seed: u64,
-  seat: Seat,
-  is_next_color: Bool,
-  is_second_game: Bool,
-  moves: [Move],
-) {
-  color = Color.all[(Int(truth[seat]) + if is_next_color { 1 } else { 2 }) % 3]
-  other_truth = marks.recolored(truth, seat, color)
-  var room = room_with(levels)
-  if is_second_game {
-    _ = room.start_with(truth.reversed(), seed)
-    while room.is_playing() { _ = room.make(:time_out) }
-  }
-
-  var twin = copy room
-  opener = room.next_opener()
-  opening = room.start_with(truth, seed)
-  twin_opening = twin.start_with(other_truth, seed)
-
-  // A computer player that opens has already been heard.
-  if levels[opener] is not none and not room.is_heard_like(twin, other_truth) { return }
-  expect room.unless_seeing(seat, opening) == twin.unless_seeing(seat, twin_opening)
-
-  for move in [:come_or_go(max_players)] + turn_by_turn(moves) {
-    sent = room.make(move)
-    twin_sent = twin.make(move)
-    if not room.is_heard_like(twin, other_truth) { return }
-    expect room.unless_seeing(seat, sent) == twin.unless_seeing(seat, twin_sent)
-
-    for someone in [Int(seat), max_players] {
-      for action in every_action {
-        var tried = copy room, twin_tried = copy twin
-        reply = tried.make(:act(someone, action))
-        twin_reply = twin_tried.make(:act(someone, action))
-        if tried.is_heard_like(twin_tried, other_truth) {
-          expect tried.unless_seeing(seat, reply) == twin_tried.unless_seeing(seat, twin_reply)
-        }
-      }
-    }
-  }
+fn texts_for(someone: Someone, messages: [Message]) -> List<Text> {
+  messages.filter(message => message.to == ClientId(someone)).map(message => message.text)
 }
 
 // The lines that this client is sent about what happens in the game.
@@ -250,84 +127,6 @@ fn news_for(client: ClientId, messages: [Message]) -> List<Text> {
         or text.starts_with("The bell rings.")
         or text.words().get(1) == "names"
     )
-}
-
-test "whoever comes and goes, all hear each event once, and a total is what its owner was heard to score" (
-  truth: Truth,
-  seed: u64,
-  moves: Moves,
-) {
-  var room = room_of(truth.size), ledger = Ledger {}
-  _ = room.start_with(truth, seed)
-
-  // These turns try each color, and go on into further games.
-  turns = List.filled_by(24, at => if at % 4 == 3 {
-    Move.act(1, :start)
-  } else {
-    :take_turn(1, Color.all[at % 4])
-  })
-
-  for move in moves + turns {
-    games = room.games_begun
-    heard = room.latest().game.events.size
-    sent = room.make(move)
-
-    sitting = room.latest()
-    events = sitting.game.events[if room.games_begun == games { heard } else { 0 }..]
-    news = events.map(event => narration.event(event, sitting.names))
-    for reader in readers(room.members) { expect news_for(reader.client, sent) == news }
-    ledger.hear(news)
-    for member in room.members { expect member.total == ledger.total_of(member.name) }
-  }
-}
-
-test "someone who is watching is shown no marks and no cards, and is never asked to move" {
-  var room = room_of(3), sent = List<Message>()
-  _ = room.start_with([:red, :green, :blue], u64(each(0..4)))
-  _ = room.make(:come_or_go(3))
-  while room.is_playing() {
-    sent.append(room.make(:act(3, :look)))
-    sent.append(room.make(:take_turn(1, :red)))
-  }
-
-  for message in sent {
-    if message.to != ClientId(3) { continue }
-    expect ["You see", "Your cards", "Your turn", "You're called"].all(
-      words => not message.text.contains(words)
-    )
-  }
-
-  expect news_for(ClientId(3), sent).size == room.latest().game.events.size
-}
-
-// Who comes or goes before each of an evening's games.
-type Traffic = List<Someone> where it.size <= 16
-type Evening = List<Traffic> where it.size <= 16
-
-// The opener goes to the back of the line, and so does a newcomer.
-test "whoever comes and goes, players open games in the order of a line" (
-  players: marks.PlayerCount,
-  evening: Evening,
-) {
-  var room = room_of(players), line = copy people[..players]
-  for traffic in evening {
-    for someone in traffic {
-      _ = room.make(:come_or_go(someone))
-      line.retain(name => name != people[someone])
-      if room.has(someone) { line.push(people[someone]) }
-    }
-
-    if line.size < min_players { continue }
-    _ = room.start_with([:red, :green, :blue], 0)
-    opener = line.remove(0)
-    expect room.make(:time_out).any(message => message.text.contains("Round 1. {opener} says"))
-    line.push(opener)
-    while room.is_playing() { _ = room.make(:time_out) }
-  }
-}
-
-fn texts_for(someone: Someone, messages: [Message]) -> List<Text> {
-  messages.filter(message => message.to == ClientId(someone)).map(message => message.text)
 }
 
 // Ann, Kai and Lea are green, red and green, and Di is watching. Lea is a computer player, and so
@@ -396,97 +195,6 @@ test "whoever acts, leaves or runs out of time, a game only waits for people" (
     expect not room.is_playing() or not tried.make(:take_turn(1, :red)).is_empty()
     sent = room.make(move)
   }
-}
-
-// Someone enters, wins these points and leaves.
-fn Room.pass_through(edit self, name: Name, points: Int) {
-  @join(ClientId(99), name)
-  @members[@position_of(ClientId(99))].total += points
-  @leave(ClientId(99))
-  @unsent.clear()
-}
-
-fn Room.total_of(self, name: Name) -> Int? {
-  @members.first_where(member => member.name == name)?.total
-}
-
-test "a room remembers the last 100 absent names that have points" {
-  (others, total) = each((99, 2), (100, 0))
-  var room = room_of(1)
-  room.pass_through("Bo", 2)
-  for number in 0..others {
-    room.pass_through("Won{number}", 1)
-    room.pass_through("Lost{number}", 0)
-  }
-
-  room.join(ClientId(1), "Bo")
-  expect room.total_of("Bo") == total
-}
-
-// What each name's total should be, kept from nothing but what the room is heard to say. `absent`
-// has the names that have points, in the order that they left.
-type Ledger { points: Map<Text, Int> = Map(), absent: List<Text> = [] }
-
-fn Ledger.hear(edit self, lines: [Text]) {
-  // Someone who is made way for has arrived by the time that the other leaves.
-  for line in lines {
-    if line.words().list() is [name, "joins.", ..] { @absent.retain(other => other != name) }
-  }
-
-  for line in lines {
-    match line.words().list() {
-      [name, "names", _, "and", "scores", won, _] =>
-        @points.get_or_insert(name, 0) += won.to_int() else panic("no points")
-      [name, "leaves."] => @see_off(name)
-      else => {}
-    }
-  }
-}
-
-fn Ledger.see_off(edit self, name: Str) {
-  if @points.has(name) { @absent.push(name) }
-  if @absent.size > 100 { _ = @points.swap_remove(@absent.remove(0)) }
-}
-
-fn Ledger.total_of(self, name: Str) -> Int { @points.get(name) else 0 }
-
-type Crowd = Int where 92 <= it <= 100
-
-test "whoever uses a name, and however they leave, its total is all that was scored under it" (
-  truth: Truth,
-  seed: u64,
-  crowd: Crowd?,
-  moves: Moves,
-) {
-  // The guests have won points before. With a crowd after them, they're close to being forgotten.
-  var room = room_of(1), ledger = Ledger {}
-  for name in people[1..] + List.filled_by(crowd else 0, number => Name("Won{number}")) {
-    room.pass_through(name, 10)
-    ledger.points[name] = 10
-    ledger.see_off(name)
-  }
-
-  opening: List<Move> = [:come_or_go(6), :come_or_go(5), :bot(4), :start]
-  with Random = dice.loaded(truth, seed) {
-    for move in opening + keeping_ann(moves) {
-      ledger.hear(texts_for(0, room.make(move)))
-      for member in room.members { expect member.total == ledger.total_of(member.name) }
-    }
-  }
-}
-
-test "whoever is next to be forgotten keeps their total when a computer player makes way for them" {
-  var room = room_with([none, :easy, :easy, :easy, :easy])
-  room.pass_through("Zed", 2)
-  for number in 0..99 { room.pass_through("Won{number}", 1) }
-  room.act(ClientId(0), :bot("Oz", :easy))
-  room.members[5].total = 3
-
-  room.join(ClientId(1), "Zed")
-  expect room.total_of("Zed") == 2 and room.total_of("Oz") is none
-  room.leave(ClientId(1))
-  room.act(ClientId(0), :bot("Oz", :easy))
-  expect room.total_of("Oz") == 3
 }
 
 // What someone is sent when they ask for the walkthrough, and for steps in it and outside it.
