@@ -148,6 +148,8 @@ fn Room.close_game(edit self) {
   sitting = @current.take() else panic("no game is under way")
   @tell_everyone("\n{walkthrough.whole(sitting.game, sitting.names)}")
   @tell_everyone(notices.closing_words(@members, sitting))
+
+  // allow(slow-guard): it looks at six seats at most, once in each game.
   @finished = Frozen.of(FinishedSitting(sitting))
 }
 

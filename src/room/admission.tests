@@ -1,5 +1,6 @@
 // What becomes of totals and first turns as players come and go. The helpers are in ../room.tests.
 import ../dice
+import ../marks { Color }
 import ../samples { Truth }
 
 // Someone enters, wins these points and leaves.
@@ -105,7 +106,7 @@ test "whoever comes and goes, all hear each event once, and a total is what its 
   turns = List.filled_by(24, at => if at % 4 == 3 {
     Move.act(1, :start)
   } else {
-    :take_turn(1, marks.Color.all[at % 4])
+    :take_turn(1, Color.all[at % 4])
   })
 
   for move in moves + turns {
