@@ -1,55 +1,101 @@
 # What the Islanders Know
 
-A deduction game for three to six players, served over TCP. You see everyone's color except your
-own, and each round of silence is evidence. Computer players can make up the numbers, so one or two
-people can play.
+This is a server for a deduction game that three to six players reach over TCP. You see everyone's
+color except your own, and each round of silence is evidence. Computer players can make up the
+numbers, so one or two people can play.
 
 ## Running it
+
+With `stet` installed, build and start the server from this folder:
 
     stet build
     tmp/main --listen 127.0.0.1:9000
 
-Each player connects with a plain line-by-line client, such as `nc 127.0.0.1 9000`. Add
-`--move-time 90s` to change the five minutes that a player has for each move. Nothing is saved.
+It prints `listening on 127.0.0.1:9000`, and runs until you press Ctrl-C. It saves nothing. You can
+add `--move-time 90s` to change the five minutes that a player has for each move.
 
-**The server is for people who trust each other.** There are no accounts or encryption, so anyone
-who can reach the port can play. Nothing stops someone from joining twice to read their own mark, from
+**The server is for people who trust each other.** It has no accounts or encryption, so anyone who
+can reach the port can play. Nothing stops someone from joining twice to read their own mark, from
 dismissing a player who is still there, or from taking an absent player's name and total.
+
+## Your first move
+
+In another terminal, connect with any plain line-by-line client, such as netcat:
+
+    nc 127.0.0.1 9000
+
+Then type the five lines that are marked with `>`, leaving that mark out.
+
+    Welcome to What the Islanders Know.
+    Type `join NAME` to play, or `help` for the rules.
+    > join ann
+    Ann joins. In room lagoon: Ann.
+    > bot kai easy
+    Kai joins. In room lagoon: Ann, Kai (easy).
+    > bot lea sharp
+    Lea joins. In room lagoon: Ann, Kai (easy), Lea (sharp).
+    Once you're all here, anyone may type `start`.
+    > start
+
+    === Game 1 ===
+    Each of you now wears a red, green or blue mark. You have 300s for each move.
+    You see: Kai is blue, Lea is red.
+    Your turn. You see: Kai is blue, Lea is red.
+    Your cards (where there are two sides, your own mark decides which is read out):
+      1. At least one of us is green.
+         or: None of us is green.
+      2. The number of green marks is not 2.
+      3. There are more red marks than green.
+         or: There are at least as many green marks as red.
+    Type `play NUMBER`, or `pass`.
+    > play 1
+
+    Round 1. Ann says: "At least one of us is green."
+    The bell rings. Ann could now be certain. Still in the dark: Kai and Lea.
+    You're called! You see: Kai is blue, Lea is red.
+    Type `name COLOR` for 3 points.
+
+The colors after "You see", the three cards and everything after "Ann says" vary with the draw. The
+rest is always the same. Here Ann sees no green mark, so it must be hers, and `name green` would
+score. In your game the computer players may move next, but the last line will say what to type.
 
 | Type | To |
 |-|-|
-| `join ann`, or `join ann reef` | Enter the default room, or one of your own. A server runs many rooms at once |
-| `bot kai easy`, or `bot kai sharp` | Add a computer player to the room |
-| `dismiss kai` | Send a person or a computer player away, between games |
-| `start` | Begin a game with everyone in the room |
-| `play 2` | Play a card on your turn |
-| `pass` | Play no card on your turn, and just let the bell ring |
-| `name red` | Name your color, once you've been called |
-| `look` | See the other marks, the history and your hand |
-| `walkthrough`, or `walkthrough 3` | Go through the last finished game again, or list all that one step ruled out |
-| `help`, `quit` | Read the rules, or leave |
+| `join ann`, or `join ann reef` | Enter the default room, or one of your own. A server runs many rooms at once. |
+| `bot kai easy`, or `bot kai sharp` | Add a computer player to the room. |
+| `dismiss kai` | Send a person or a computer player away, between games. |
+| `start` | Begin a game with everyone in the room. |
+| `play 2` | Play a card on your turn. |
+| `pass` | Play no card on your turn, and just let the bell ring. |
+| `name red` | Name your color, once you've been called. |
+| `look` | See the other marks, your hand and the history, which is all that everyone has heard. |
+| `walkthrough`, or `walkthrough 3` | Go through the last finished game again, or list all that one step ruled out. |
+| `help` | Read the rules, and whom the server is for. |
+| `quit` | Leave. |
 
 ## The game
 
 Everyone wears a red, green or blue mark, each chosen at random. On your turn you play one of three
 cards. A card has a statement on one side and the opposite on the other, and the true side is read
-out. Your hand shows just that side if you can already see which it is.
+out. Your hand shows just that side if you can already see which it is, so holding a card tells you
+nothing about your own mark.
 
-Then the bell rings, and everyone hears who could now be certain. Those players have one try at
-naming their color, for 1 point plus 1 for each rival who is still in the dark. The others play on,
-until all have been called. So you want a card that tells you a lot and your rivals little. Your
-choice may hint at the marks that you see, but the bell takes no evidence from why anyone chose a move.
+Then the bell rings, and calls those who could now be certain of their color. They have one try at
+naming it, for 1 point plus 1 for each rival who is still in the dark. The others play on, until all
+have been called. So you want a card that tells you a lot and your rivals little. Your choice may
+hint at the marks that you see, but the bell takes no evidence from why anyone chose a move.
 
     Round 1. Ann says: "At least one of Ann and Bo is blue."
     The bell rings. Ann could now be certain. Still in the dark: Bo and Cy.
 
-If every card would help a rival more than you, `pass` and keep your cards. Nothing is read out, but
-the bell still rings, and is evidence as any bell is. So the old puzzle can happen: one statement,
-and then nothing but bells until the islanders know. So that every game ends, a card has to be played
-once as many passes in a row as the game has seats have ruled nothing out and called nobody. The
-prompt then offers only `play`.
+If every card would help a rival more than you, `pass` and keep your cards. Nothing is read out in
+that round, but the bell still rings, and is evidence as any bell is. So that every game ends, a card
+has to be played once as many passes in a row as the game has seats have ruled nothing out and called
+nobody.
 
-The closing walkthrough explains each step. In the round above, the marks were blue, green and blue:
+A game takes about three to five rounds, and closes with a walkthrough. That shows which
+arrangements, or ways of coloring all the marks, each step ruled out. In the round above, the marks
+were blue, green and blue:
 
     2. The bell: only Ann could be certain.
        Arrangements: 15 -> 6.
@@ -58,10 +104,8 @@ The closing walkthrough explains each step. In the round above, the marks were b
        > Bo now knows: "I'm red or green."
 
 During the next game, anyone in the room can still have that walkthrough, after a line such as "From
-game 1:".
-
-A game takes about three to five rounds. The room keeps running totals, and the first turn goes
-around, so play as many games as there are players for a fair match.
+game 1:". The room keeps running totals, and the first turn goes around, so play as many games as
+there are players for a fair match.
 
 ## Coming and going
 
@@ -79,135 +123,73 @@ typed is carried out. They may rejoin at once.
 
 ## Computer players
 
-A computer player sees what a person in its seat would, moves at once, and always names the right
-color. An `easy` one plays its first card. A `sharp` one tries each card in each color that it might
-be wearing, and plays the one that would score it the most in all at the next bell. Neither kind
-ever passes.
+Anyone in a room may add a computer player, which joins, plays and scores as a person does. It sees
+what a person in its seat would, moves at once and never passes. Those who are called name their true
+colors in seat order, before any person is prompted.
+
+An `easy` one plays its first card. A `sharp` one tries each card in each color that it might be
+wearing, and plays the one that would score it the most in all at the next bell. A tie goes to the
+card that would newly call the fewest rivals in all, counting those who have left, and then to the
+lowest number.
 
 Between games, the one that was added last gives up its place in a full room to a person.
 
 ## What's proved
 
-The proofs are about the game and its room. It's only tested that what you type becomes your move in
-your room, that the server's words say what happened, and that they reach the right connection. The
-proofs don't rule out an internal error (a panic), which undoes the command and disconnects whoever
-typed it.
+`stet prove` proves these rules of every game and room.
 
-Below, an arrangement is one way that all the marks might be colored, and the history is all that
-everyone has heard in the game.
+- **Certainty is exact.** The server counts just the arrangements that fit the history, and never
+  rules out the true one. A bell finds you certain exactly when all those that fit your view, and the
+  history before that bell, give you one color. What's heard in the game matches that history.
+- **Any arrangement may be drawn.** Each mark has a three-way roll of its own, and the cards' seed is
+  drawn apart from the marks.
+- **Only the player whose turn it is can play or pass.** Card N reads out its true side, which their
+  hand listed under that number. One bell follows, and calls just those who are newly certain. Any of
+  them who has left scores nothing, and isn't waited for.
+- **A pass is no evidence.** Your turn's prompt offers one exactly when it would be accepted, and the
+  limit only stops a pass whose bell could call nobody and rule nothing out.
+- **You score only by naming your true color when called.** You get exactly one try, for the points
+  given above, and a score never changes. The winners are those who scored and whom nobody beat.
+- **Coming and going moves no points,** except that the longest absent of 100 names may be forgotten.
+  You enter with the total that was kept under your name, and totals are ranked highest first.
+- **Nobody is removed by mistake.** A `dismiss` removes only the one it names, a `join` or a `bot`
+  never removes a person, and none of them removes anyone during a game or changes a room if refused.
+- **Your color is secret until the game is over.** Take two games that differ only in marks that you
+  can't see, in which people do the same things and sharp players play the same cards. While both
+  sets of marks fit the history, the room sends you the same words in both, whether you play or
+  watch. Nobody gets or changes a seat during a game, or has any of its walkthrough.
+- **Every game ends.** Everyone always has a card, and only so many turns and timeouts can come first.
+- **Computer players never peek, and are never waited for.** Their moves depend only on their view,
+  their hand and the history, and are all made before the room sends anything. They move as a person
+  could, never pass, name their true colors in seat order, and never score for a person or end a
+  waiting person's try. An easy one plays its first card, and a sharp one the card it rates highest,
+  with ties broken as above.
+- **The walkthrough leaves nothing out.** Each statement, each bell and each shown mark that ruled
+  something out has one numbered step, in order, which finds exactly the arrangements it ruled out.
 
-**Certainty** (src/knowledge.stet, src/island.stet)
-- The arrangements that the server counts as possible are exactly those that fit the history,
-  including every bell, silent or not.
-- The bell finds a player certain exactly when all the arrangements that fit their view and the
-  history give them one color. All are judged by the history as it was before that bell.
-- The true arrangement is never ruled out, so sound reasoning never rules out your true color.
-- The side of a card that's read out is the true one. What each card means is only tested.
+The proofs trust the system's random numbers. They don't rule out an internal error (a panic), which
+undoes the command and disconnects whoever typed it. Nothing checks whether the time that a reply
+takes gives a mark away.
 
-**The draw** (src/marks.stet, src/room.stet)
-- Each mark comes from a three-way roll of its own, so any arrangement may be drawn. The cards' seed
-  is drawn apart from the marks. This trusts the system's random numbers.
-
-**A turn** (src/game.stet, src/narration.stet)
-- On your turn you can play any card in your hand, and nobody else can play. That makes exactly one
-  statement and then one bell.
-- Playing card N reads out the true side of the card that's numbered N in your hand, and that side
-  is one of those that your hand lists for it.
-- On your turn you can pass, up to the limit on passes in a row, and nobody else can. That makes one
-  round and one bell, as a card does. The pass is no evidence: its bell goes by the history before
-  it.
-- The prompt for your turn ends by offering `pass` exactly when a pass would be accepted. That no
-  other prompt offers one, and that `look` agrees, is only tested.
-- The limit on passes only stops a pass whose bell would call nobody and rule nothing out, in every
-  arrangement that's still possible.
-- The bell calls exactly those who are certain and hadn't been called, and leaves exactly those who
-  aren't certain in the dark. A call is worth 1 point plus 1 for each who is in the dark. Anyone it
-  calls who has left scores nothing, and isn't waited for.
-- The game's record of what was heard matches the history that everyone is judged by, item for item.
-  That each item is sent to the whole room is only tested.
-
-**Scores** (src/game.stet, src/room.stet)
-- You can name a color exactly when you've been called and haven't had your try. That wins the
-  call's points only for your true color, and changes nobody else's call or score. Nobody has two
-  tries, nothing else wins points, and a score never changes.
-- The winners are exactly those who scored and whom nobody beat, and the running totals are ranked
-  from the highest down. That a total counts each score once is only tested.
-- Nobody's coming or going adds to or takes from the points that a room holds under any name, but
-  for the longest absent of 100, which may be forgotten. Whoever enters starts from the total that
-  was kept under their name. That names are kept in the order that they left is only tested.
-
-**Dismissal** (src/room.stet)
-- A `dismiss` that's refused changes nothing in the room. None is accepted during a game, or removes
-  anyone but the player that it names. That it works between games, and disconnects a person, is
-  only tested.
-
-**Your color is secret** (src/secrecy/)
-- Take two games that differ only in marks that you can't see, and in which people do the same
-  things. For as long as both sets of marks fit the history, the room sends you exactly the same
-  words in both: the opening, your hand, every prompt, `look`, the last game's walkthrough and every
-  refusal, whoever joins, leaves, acts or runs out of time. That holds for someone who is watching
-  too, who sees no marks. It stops when the game is over, as its walkthrough then shows every mark.
-- That holds with computer players too, for as long as the sharp ones play the same cards in both
-  games. A sharp player sees your mark, as a person does, so the moves of either may hint at it.
-- Nobody gets a seat or changes theirs during a game, so the marks that you can't see stay the same.
-  No step of a game's walkthrough can be had until that game is over.
-- Nothing checks whether the time that a reply takes gives a mark away, or stops one person from
-  joining twice.
-
-**Every game ends** (src/ending.stet)
-- Everyone always has a card, and each card rules something out until one arrangement is left. Only
-  so many cards, passes and timeouts can come before a game is over. That the timer goes off is only
-  tested.
-
-**Computer players** (src/computer.stet, src/autoplay.stet, src/secrecy/computers.stet)
-- They never peek. Given the same marks in view, the same hand and the same history, one plays the
-  same card or names the same color, whatever its own mark and the other hands are.
-- Before a room sends anything, its computer players make all the moves that are due from them, and
-  that run of moves always ends. That this happens after every change is only tested.
-- Each of their moves is one that a person could have made, and none is a pass. Those who are called
-  go in seat order, name their true colors and score. Their moves never win points for a person, or
-  end the try of a person who has yet to answer.
-- An easy one plays its first card. A sharp one picks the card that it rates highest, with ties going
-  to the fewest rivals called and then the lowest number. It judges each bell that it imagines as
-  the real one is judged. That it rates the cards that it really holds, and adds up their points and
-  rivals correctly, is only tested.
-- A join or a `bot` that's refused changes nothing in the room. One that's accepted never removes a
-  person, and removes nobody during a game. Which computer player makes way is only tested.
-
-**The walkthrough** (src/walkthrough.stet)
-- For each step, it finds exactly the arrangements that fitted before that step and not after.
-- Each statement, each bell and each showing of a mark that ruled something out has a numbered
-  paragraph, once and in order. A pass shares the paragraph of its bell. So every arrangement that
-  was ruled out belongs to one of them.
-- What you read is only tested: each paragraph's heading, counts and reasons, joining the paragraphs
-  up, and the full list that `walkthrough N` prints.
+A few rules are checked as the server runs instead. They are the form of a name, the limits on
+players, seats and absent names, and that a game is over when it's kept for its walkthrough or all
+its marks are revealed.
 
 ## What's only tested
 
-- All the wording, including that a card's words mean what the server takes them to mean, and the
-  walkthrough's reasons and counts. In test/logicians.py, bots play the built server from its words
-  alone, with and without passes and computer players, and check each hand, bell, refused
-  pass, score, winner and ranking against their own reasoning.
-- That the whole server keeps your color secret, by playing games that differ in one mark side by
-  side (src/main.tests, and with generated moves, src/room.tests).
-- That a room hears each event once, and that each total is all that was heard to be scored under its
-  name, as people and computer players come and go (src/room.tests).
-- That `walkthrough` gives the last finished game, under its own number (src/room.tests).
-- That the walkthrough retells each statement, pass and silence as it was heard
-  (src/walkthrough.tests).
-- That a player who passes keeps each card whose true side isn't yet public (src/game.tests).
-- Who speaks first, the order of turns, and that a player who leaves, keeps quiet or stops reading
-  holds nobody up for longer than the time for a move.
-- A sharp player's choice, against a model that really plays each card (src/game.tests), and that
-  five of them reply within half a second (test/logicians.py). By hand, they took 3 ms at most.
-- `bot`, `dismiss`, and that a room ends with its last person (src/main.tests). That a person who is
-  dismissed can do nothing more on that connection (src/state.tests).
-- On the built server, a room that more than 100 names have left, and that someone who is dismissed
-  while typing still gets the goodbye (test/evening.py).
-- Rooms, players who act at the same time, and shutting down (src/main.tests).
+`stet test --scripts` tests the rest, partly by having bots play the built server from its words alone.
 
-## What's checked at run time
-
-- The form of a name or a room, and the limits on players, seats and absent names.
-- That the game which is kept for its walkthrough is over.
-- That the walkthrough's opening line, which gives every mark, is only made for a game that's over.
+- **Words and connections.** What you type becomes your move in your room, even when players act at
+  once. The server's words say what happened and reach the right people, once each. A card's words
+  mean what the server takes them to mean. The whole server keeps your color secret, as its rooms do,
+  and says goodbye when it shuts down.
+- **Turns.** Games are opened and turns are taken in the right order. The timer goes off, so nobody
+  holds the others up for longer than one move. A player who passes keeps their unspent cards. No
+  other prompt offers a pass, and `look` agrees with the prompt.
+- **Rooms.** A total counts each score once, and names are forgotten in the order that they left.
+  `bot` adds a player, and the right one makes way. `dismiss` works between games, and a dismissed
+  person is disconnected and can do nothing more on that connection. A room ends with its last person.
+- **Computer players.** They get to move after every change, and five sharp ones reply within half a
+  second. A sharp one rates the cards that it really holds, and adds up points and rivals correctly.
+- **The walkthrough.** It's of the last finished game, under that game's number. Its headings, counts,
+  reasons and full lists are right as printed, and retell what was heard.
