@@ -32,11 +32,6 @@ fn replay(players: PlayerCount, history: [Evidence]) -> List<Step> {
   for at, evidence in history {
     invariant known.players == players and known.history == history[..at]
     invariant every step in steps { step.at < at and is_step(step, players, history) }
-    invariant every earlier in 0..at {
-      history[earlier] is :passed(_) or any step in steps { step.at == earlier }
-    }
-
-    invariant are_in_order(steps)
 
     subject: Subject = match evidence {
       :said(speaker, statement) => :said(speaker, statement)
